@@ -1,0 +1,63 @@
+// The device's event ring, which keeps its most severe entries and counts the ones that it loses.
+import ./counter { Counter, Total }
+import ./drop_rule { after_drop, next_to_drop }
+import ./entry { Entry }
+
+// The counts for one event type.
+pub data Tally { written: Counter = Counter {}, lost: Total = 0 }
+
+pub fn Tally.retained(self) -> Int { @written.total() - @lost }
+
+// `entries` is in write order, and `tallies` has an item for each event type.
+pub type Ring {
+  pub readonly capacity: Size,
+  pub readonly entries: List<Entry>,
+  pub readonly tallies: List<Tally>,
+}
+  claim @entries.size <= @capacity
+  claim every entry in @entries { entry.event < @tallies.size }
+
+  // For every event type, lost plus retained equals written.
+  claim every event in 0..@tallies.size {
+    @tallies[event].lost + @entries.count(entry => entry.event == event)
+      == @tallies[event].written.total()
+  }
+
+pub fn Ring.new(capacity: Size, event_count: Size) -> Ring {
+  Ring { capacity, entries: [], tallies: List.filled(event_count, Tally {}) }
+}
+
+// The new entry counts as present, so it's the one dropped if all the others are more severe.
+pub fn Ring.write(edit self, entry: Entry) {
+  require entry.event < @tallies.size
+  claim @capacity == old @capacity and @tallies.size == old @tallies.size
+  claim @entries
+    == if old @entries.size < @capacity {
+      old @entries + [entry]
+    } else {
+      after_drop(old @entries + [entry])
+    }
+
+  // The write is counted once, against its own event type.
+  claim every event in 0..@tallies.size {
+    @tallies[event].written.total()
+      == (old @tallies)[event].written.total() + Int(event == entry.event)
+  }
+
+  // Nothing is lost to make room for something less severe.
+  claim every earlier in old @entries { earlier.rank() <= entry.rank() or @entries.has(earlier) }
+
+  @tallies[entry.event].written.add_one()
+  @entries.push(entry)
+  if @entries.size > @capacity {
+    dropped = @entries.remove(oldest_of_lowest_severity(@entries))
+    @tallies[dropped.event].lost += 1
+  }
+}
+
+fn oldest_of_lowest_severity(entries: [Entry]) -> Size {
+  require not entries.is_empty()
+  claim result == next_to_drop(entries)
+
+  entries.find_min_by(entry => entry.rank()) else panic("there is at least one entry")
+}
