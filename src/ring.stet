@@ -1,4 +1,6 @@
 // The device's event ring, which keeps its most severe entries and counts the ones that it loses.
+part batch
+
 import ./counter { Counter, Total }
 import ./drop_rule { after_drop, next_to_drop }
 import ./entry { Entry }

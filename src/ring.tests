@@ -46,3 +46,21 @@ test "the ring holds the most severe writes, the newest first among equals" (
   expected = best.last_items(capacity % 12).sorted_by(entry => entry.time)
   expect ring_after(capacity % 12, severities).entries == expected
 }
+
+test "a batch leaves the same ring as its writes one at a time" (
+  capacity: u8,
+  earlier: List<Severity>,
+  batch: List<Severity>,
+) {
+  var at_once = ring_after(capacity % 12, earlier), one_by_one = ring_after(capacity % 12, earlier)
+  at_once.write_all(writes(batch))
+  for entry in writes(batch) { one_by_one.write(entry) }
+  expect at_once == one_by_one
+}
+
+test "one batch can wrap a counter twice" {
+  var ring = ring_after(3, [:fault])
+  ring.write_all(writes(List.filled(131_073, Severity.debug)))
+  expect times(ring) == [0, 131_071, 131_072]
+  expect ring.tallies[0] == Tally { written: Counter { low: 1, wraps: 2 }, lost: 131_071 }
+}
