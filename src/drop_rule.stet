@@ -22,3 +22,13 @@ pub spec fn after_drop(entries: [Entry]) -> [Entry] {
 
   if entries.is_empty() { entries } else { entries.without(next_to_drop(entries)) }
 }
+
+// A new entry is dropped only if it's less severe than all the others.
+pub proof fn drop_after_write(entries: [Entry], entry: Entry) {
+  claim after_drop(entries + [entry])
+    == if entries.is_empty() or entry.rank() < entries[next_to_drop(entries)].rank() {
+      entries
+    } else {
+      after_drop(entries) + [entry]
+    }
+}

@@ -1,8 +1,8 @@
 // The device's event ring, which keeps its most severe entries and counts the ones that it loses.
-part batch
+part batch, batch_proof
 
 import ./counter { Counter, Total }
-import ./drop_rule { after_drop, next_to_drop }
+import ./drop_rule { after_drop, drop_after_write, next_to_drop }
 import ./entry { Entry }
 
 // The counts for one event type.
