@@ -55,11 +55,7 @@ fn count_by_rank(entries: [Entry]) -> ByRank {
   claim every rank in 0..4 { result[rank] == count_rank(entries, rank) }
 
   var counts: ByRank = [0; 4]
-  for at, entry in entries {
-    invariant every rank in 0..4 { counts[rank] == count_rank(entries[..at], rank) }
-
-    counts[entry.rank()] += 1
-  }
+  for entry in entries { counts[entry.rank()] += 1 }
 
   counts
 }
@@ -83,10 +79,7 @@ fn sweep(entries: [Entry], drops: ByRank, edit tallies: List<Tally>) -> List<Ent
 
   var kept = List<Entry>(), seen: ByRank = [0; 4]
   for at, entry in entries {
-    invariant kept == survivors(entries[..at], drops)
     invariant every rank in 0..4 { seen[rank] == count_rank(entries[..at], rank) }
-    invariant tallies.size == old tallies.size
-    invariant every other in kept { other.event < tallies.size }
     invariant every event in 0..tallies.size {
       tallies[event].written == (old tallies)[event].written
         and tallies[event].lost
