@@ -15,6 +15,12 @@ fn Ring.write_each(edit self, batch: [Entry]) {
 pub fn Ring.write_all(edit self, batch: [Entry]) {
   require every entry in batch { entry.event < @tallies.size }
   claim same as Ring.write_each
+  claim @capacity == old @capacity and @tallies.size == old @tallies.size
+  claim @entries == after_writes(old @entries, batch, @capacity)
+  claim every event in 0..@tallies.size {
+    @tallies[event].written.total()
+      == (old @tallies)[event].written.total() + batch.count(entry => entry.event == event)
+  }
 
   var held = count_by_rank(@entries), drops: ByRank = [0; 4]
   proof no_drops(@entries, drops)
@@ -25,6 +31,13 @@ pub fn Ring.write_all(edit self, batch: [Entry]) {
     invariant Ring.write_each.after(done).self.tallies.size == @tallies.size
     invariant every event in 0..@tallies.size {
       Ring.write_each.after(done).self.tallies[event].written == @tallies[event].written
+    }
+
+    invariant survivors(@entries, drops) == after_writes(old @entries, batch[..done], @capacity)
+    invariant every event in 0..@tallies.size {
+      @tallies[event].written.total()
+        == (old @tallies)[event].written.total()
+          + batch[..done].count(other => other.event == event)
     }
 
     invariant survivors(@entries, drops).size == min(@entries.size, @capacity)

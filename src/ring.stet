@@ -2,7 +2,7 @@
 part batch, batch_proof
 
 import ./counter { Counter, Total }
-import ./drop_rule { after_drop, drop_after_write, next_to_drop }
+import ./drop_rule { after_drop, after_write, after_writes, drop_after_write, next_to_drop }
 import ./entry { Entry }
 
 // The counts for one event type.
@@ -29,16 +29,10 @@ pub fn Ring.new(capacity: Size, event_count: Size) -> Ring {
   Ring { capacity, entries: [], tallies: List.filled(event_count, Tally {}) }
 }
 
-// The new entry counts as present, so it's the one dropped if all the others are more severe.
 pub fn Ring.write(edit self, entry: Entry) {
   require entry.event < @tallies.size
   claim @capacity == old @capacity and @tallies.size == old @tallies.size
-  claim @entries
-    == if old @entries.size < @capacity {
-      old @entries + [entry]
-    } else {
-      after_drop(old @entries + [entry])
-    }
+  claim @entries == after_write(old @entries, entry, @capacity)
 
   // The write is counted once, against its own event type.
   claim every event in 0..@tallies.size {
@@ -55,6 +49,32 @@ pub fn Ring.write(edit self, entry: Entry) {
     dropped = @entries.remove(oldest_of_lowest_severity(@entries))
     @tallies[dropped.event].lost += 1
   }
+}
+
+// Returns what a ring of this capacity would hold after the same writes. The lost writes are known
+// only from the counters, but that's enough, since a smaller ring would have lost them too.
+pub fn Ring.replay(self, capacity: Size) -> Ring {
+  require capacity <= @capacity
+  claim result.capacity == capacity and result.tallies.size == @tallies.size
+  claim every event in 0..@tallies.size {
+    result.tallies[event].written.total() == @tallies[event].written.total()
+  }
+
+  claim result.entries == after_writes([], @entries, capacity)
+
+  // That holds whatever the lost writes were, and wherever they came among the others.
+  claim every writes: [Entry] {
+    if @entries == after_writes([], writes, @capacity) {
+      result.entries == after_writes([], writes, capacity)
+    }
+  } by {
+    drop_rule.lost_writes_dont_matter(writes, @capacity, capacity)
+  }
+
+  tallies = @tallies.map(tally => Tally { written: Counter.new(tally.lost), lost: tally.lost })
+  var smaller = Ring { capacity, entries: [], tallies }
+  smaller.write_all(@entries)
+  smaller
 }
 
 fn oldest_of_lowest_severity(entries: [Entry]) -> Size {

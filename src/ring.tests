@@ -64,3 +64,17 @@ test "one batch can wrap a counter twice" {
   expect times(ring) == [0, 131_071, 131_072]
   expect ring.tallies[0] == Tally { written: Counter { low: 1, wraps: 2 }, lost: 131_071 }
 }
+
+test "a replay equals a smaller ring that saw every write" (
+  capacity: u8,
+  spare: u8,
+  severities: List<Severity>,
+) {
+  larger = ring_after(capacity % 8 + spare % 8, severities)
+  expect larger.replay(capacity % 8) == ring_after(capacity % 8, severities)
+}
+
+test "a replay carries the counts across a wrap" {
+  severities = List.filled(65_538, Severity.info)
+  expect ring_after(5, severities).replay(2) == ring_after(2, severities)
+}
