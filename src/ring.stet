@@ -29,6 +29,38 @@ pub fn Ring.new(capacity: Size, event_count: Size) -> Ring {
   Ring { capacity, entries: [], tallies: List.filled(event_count, Tally {}) }
 }
 
+// The ring holds more entries of this event type than its counter says were written.
+pub data Undercounted { event: Size }
+
+// Rebuilds a ring from what the device stores. Whatever was written and isn't there was lost.
+pub fn Ring.restore(capacity: Size, take entries: List<Entry>, counters: [Counter]) -> Ring {
+  require entries.size <= capacity, every entry in entries { entry.event < counters.size }
+  claim fails == any event in 0..counters.size {
+    (old entries).count(entry => entry.event == event) > counters[event].total()
+  }
+
+  claim if succeeds {
+    result.capacity == capacity
+      and result.entries == old entries
+      and result.tallies.map(tally => tally.written) == counters
+  }
+
+  var retained = List.filled(counters.size, Size(0)), tallies = List<Tally>()
+  for entry in entries { retained[entry.event] += 1 }
+  prove every event in 0..counters.size {
+    retained[event] == entries.count(entry => entry.event == event)
+  }
+
+  for event, written in counters {
+    invariant every done in 0..event { retained[done] <= counters[done].total() }
+
+    lost = Total.of(written.total() - retained[event]) else fail Undercounted { event }
+    tallies.push(Tally { written, lost })
+  }
+
+  Ring { capacity, entries, tallies }
+}
+
 pub fn Ring.write(edit self, entry: Entry) {
   require entry.event < @tallies.size
   claim @capacity == old @capacity and @tallies.size == old @tallies.size

@@ -1,0 +1,148 @@
+// A dump of the device's buffer, and its format, which README.md lays out.
+import crc
+import cursor { Cursor }
+import ./counter { Counter }
+import ./entry { Entry, Severity }
+import ./ring { Ring }
+
+const magic = "ERNG"
+const version = 1
+const name_size = 32
+const event_type_size = 40
+const slot_size = 12
+const checksum_size = 4
+
+pub type Name = Text where 1 <= it.size <= name_size and not it.has(0)
+
+pub data EventType { name: Name, severity: Severity }
+
+pub data Dump { events: List<EventType>, ring: Ring } where events.size == ring.tallies.size
+
+pub type Problem =
+  | not_a_dump
+  | unknown_version(Int)
+  | cut_short
+  | extra_bytes(Int)
+  | bad_checksum
+  | bad_header
+  | bad_name(Int)
+  | bad_severity(Int)
+  | unknown_event(Int)
+  | undercounted(Text)
+
+Problem is Shown {
+  fn text(self) -> LogLine {
+    match self {
+      :not_a_dump => "it isn't an event ring dump"
+      :unknown_version(found) => "its format is version {found}, and only {version} is supported"
+      :cut_short => "it's cut short"
+      :extra_bytes(count) => "it has extra bytes after its end ({count})"
+      :bad_checksum => "it's damaged, since its checksum doesn't match"
+      :bad_header => "its header places entries outside the ring"
+      :bad_name(event) => "the name of event type {event} is empty or isn't UTF-8"
+      :bad_severity(event) => "event type {event} has an unknown severity"
+      :unknown_event(slot) => "slot {slot} holds an unknown event type"
+      :undercounted(name) => "it holds more {name} entries than its counter says were written"
+    }
+  }
+}
+
+type Header { event_count: u16, capacity: u32, used: u32, oldest_slot: u32 }
+
+pub fn decode(bytes: [u8]) -> Dump {
+  var input = cursor.new(bytes.strip_prefix(magic) else fail Problem.not_a_dump)
+  dump = read_dump(edit input, bytes) catch cursor.Error(_) { fail Problem.cut_short }
+  dump
+}
+
+fn read_dump(edit input: Cursor, whole: [u8]) -> Dump {
+  header = read_header(edit input)
+
+  // This comes before anything is allocated for the sizes that the header gives.
+  size =
+    Int(header.event_count) * event_type_size + Int(header.capacity) * slot_size + checksum_size
+  if input.remaining() < size { fail Problem.cut_short }
+  if input.remaining() > size { fail Problem.extra_bytes(input.remaining() - size) }
+  end = whole.size - checksum_size
+  if whole.le32(end) != crc.crc32(0, whole[..end]) { fail Problem.bad_checksum }
+  if header.used > header.capacity or header.oldest_slot >= header.capacity {
+    fail Problem.bad_header
+  }
+
+  var events = List<EventType>(), counters = List<Counter>()
+  for event in 0..header.event_count {
+    events.push(read_event_type(edit input, event))
+    counters.push(Counter { low: input.le16(), wraps: input.le32() })
+  }
+
+  entries = read_entries(input.rest, header, events)
+  restored = Ring.restore(header.capacity, entries, counters) catch e {
+    fail Problem.undercounted(events[e.event].name)
+  }
+
+  Dump { events, ring: restored }
+}
+
+fn read_header(edit input: Cursor) -> Header {
+  found = input.le16()
+  if found != version { fail Problem.unknown_version(found) }
+  Header {
+    event_count: input.le16(),
+    capacity: input.le32(),
+    used: input.le32(),
+    oldest_slot: input.le32(),
+  }
+}
+
+fn read_event_type(edit input: Cursor, event: Int) -> EventType {
+  (padded, _) = input.bytes(name_size).cut(0)
+  text = padded.utf8() else fail Problem.bad_name(event)
+  name = Name.of(text) else fail Problem.bad_name(event)
+  severity = Severity.all.get(input.le16()) else fail Problem.bad_severity(event)
+  EventType { name, severity }
+}
+
+// The entries run from the oldest one's slot to the end of the buffer, and on from its start.
+fn read_entries(slots: [u8], header: Header, events: [EventType]) -> List<Entry> {
+  var entries = List<Entry>()
+  for position in 0..Int(header.used) {
+    slot = (header.oldest_slot + position) % header.capacity
+    var fields = cursor.new(slots[slot * slot_size..])
+    time = Int(fields.le32()) + (Int(fields.le16()) << 32)
+    event = fields.le16()
+    event_type = events.get(event) else fail Problem.unknown_event(slot)
+    entries.push(Entry { time, event, severity: event_type.severity, value: fields.le32() })
+  }
+
+  entries
+}
+
+// Lays a dump out as the device would, with its oldest entry in the given slot.
+pub fn Dump.encode(self, oldest_slot: Size = 0) -> List<u8> {
+  require oldest_slot < @ring.capacity
+
+  var out = copy magic.bytes
+  out.put_le16(version)
+  out.put_le16(u16(@events.size))
+  for number in [@ring.capacity, @ring.entries.size, oldest_slot] { out.put_le32(u32(number)) }
+  for event, event_type in @events {
+    out.extend(event_type.name)
+    out.grow_by(name_size - event_type.name.size, 0)
+    out.put_le16(u16(Int(event_type.severity)))
+    out.put_le16(@ring.tallies[event].written.low)
+    out.put_le32(@ring.tallies[event].written.wraps)
+  }
+
+  for slot in 0..@ring.capacity {
+    if @ring.entries.get((slot - oldest_slot).floor_mod(@ring.capacity)) is some(entry) {
+      out.extend(u64(entry.time).le_bytes()[..6])
+      out.put_le16(entry.event)
+      out.put_le32(entry.value)
+    } else {
+      out.grow_by(slot_size, 0xff)
+    }
+  }
+
+  out.put_le32(crc.crc32(0, out))
+  out
+}

@@ -1,0 +1,94 @@
+import codec
+
+// A ring of three slots, written out by hand. Its entries start in the last slot and wrap around.
+fn body() -> List<u8> {
+  hex = [
+    "45524e47 0100 0200 03000000 02000000 02000000",
+    "7469636b{"00".repeat(28)} 0000 0500 01000000",          // tick, at 20
+    "62726f776e6f7574{"00".repeat(24)} 0300 0100 00000000",  // brownout, at 60
+    "020000000100 0000 07000000",                            // slot 0, at 100
+    "ffffffffffff ffff ffffffff",
+    "e80300000000 0100 540b0000",
+  ]
+  codec.from_hex(hex.join("").replace(" ", "")) else panic("it's hex")
+}
+
+fn sealed(take bytes: List<u8>) -> List<u8> {
+  bytes.put_le32(crc.crc32(0, bytes))
+  bytes
+}
+
+// Returns the dump with one byte changed, and a checksum to match.
+fn with_byte(at: Size, byte: u8) -> List<u8> {
+  var bytes = body()
+  bytes[at] = byte
+  sealed(bytes)
+}
+
+test "a dump's entries come out in write order, with exact counts" {
+  dump = decode(sealed(body()))
+  expect dump.events == [
+    EventType { name: "tick", severity: :debug },
+    EventType { name: "brownout", severity: :fault },
+  ]
+  expect dump.ring.capacity == 3
+  expect dump.ring.entries == [
+    Entry { time: 1000, event: 1, severity: :fault, value: 2900 },
+    Entry { time: (1 << 32) + 2, event: 0, severity: :debug, value: 7 },
+  ]
+  expect dump.ring.tallies.map(tally => (tally.written.total(), tally.lost))
+    == [(65_541, 65_540), (1, 0)]
+  expect dump.encode(2) == sealed(body())
+}
+
+test "each kind of damage has its reason" {
+  expect decode("hello") fails Problem.not_a_dump
+  expect decode(with_byte(4, 2)) fails Problem.unknown_version(2)
+  expect decode(with_byte(11, 0xff)) fails Problem.cut_short
+  expect decode(sealed(body()) + [0]) fails Problem.extra_bytes(1)
+  expect decode(body() + [0, 0, 0, 0]) fails Problem.bad_checksum
+  expect decode(with_byte(12, 4)) fails Problem.bad_header
+  expect decode(with_byte(16, 3)) fails Problem.bad_header
+  expect decode(with_byte(20, 0)) fails Problem.bad_name(0)
+  expect decode(with_byte(60, 0xff)) fails Problem.bad_name(1)
+  expect decode(with_byte(52, 4)) fails Problem.bad_severity(0)
+  expect decode(with_byte(106, 2)) fails Problem.unknown_event(0)
+  expect decode(with_byte(94, 0)) fails Problem.undercounted("brownout")
+}
+
+test "a dump that's cut anywhere, or has any bit flipped, is refused" {
+  whole = sealed(body())
+  for at in 0..whole.size {
+    expect decode(whole[..at]) fails _
+    for bit in 0..8 {
+      var flipped = copy whole
+      flipped[at] ^= u8(1 << bit)
+      expect decode(flipped) fails _
+    }
+  }
+}
+
+test "nonsense under a good checksum is refused, or else its counts add up" {
+  for at in 0..body().size {
+    for byte in [u8(0), 1, 2, 3, 4, 0x7f, 0x80, 0xff] {
+      dump = decode(with_byte(at, byte)) catch _ { continue }
+      expect dump.ring.tallies.sum(tally => tally.retained()) == dump.ring.entries.size
+    }
+  }
+}
+
+test "a dump reads back as it was written" (
+  spare: u8,
+  oldest: u8,
+  writes: List<(entry.Time, Severity, u32)>,
+) {
+  events =
+    Severity.all.map(severity => EventType { name: severity.name.pad_end(32, '_'), severity })
+  var written = Ring.new(1 + spare % 9, events.size)
+  for (time, severity, value) in writes {
+    written.write(Entry { time, event: u16(Int(severity)), severity, value })
+  }
+
+  dump = Dump { events, ring: written }
+  expect decode(dump.encode(oldest % written.capacity)) == dump
+}
