@@ -1,0 +1,42 @@
+// Small dumps for the tests of the viewer.
+import ./dump { Dump, EventType }
+import ./entry { Entry, Severity }
+import ./ring { Ring }
+
+pub table Event | severity: Severity {
+  tick          | :debug
+  radio_tx      | :info
+  battery_low   | :warning
+  brownout      | :fault
+  watchdog      | :fault
+}
+
+// Each write is a time in seconds and an event. Its value is its position among the writes.
+pub fn dump_after(capacity: Size, writes: [(Int, Event)]) -> Dump {
+  var device = Ring.new(capacity, Event.all.size)
+  for at, (seconds, event) in writes {
+    device.write(Entry {
+      time: seconds * 1000,
+      event: u16(Int(event)),
+      severity: event.severity,
+      value: u32(at),
+    })
+  }
+
+  events = Event.all.map(event => EventType { name: event.name, severity: event.severity })
+  Dump { events, ring: device }
+}
+
+// Eight writes to six slots, which lose the first two ticks.
+pub fn small_dump() -> Dump {
+  dump_after(6, [
+    (1, :tick),
+    (10, :brownout),
+    (20, :radio_tx),
+    (30, :tick),
+    (100, :battery_low),
+    (130, :brownout),
+    (4000, :radio_tx),
+    (4001, :tick),
+  ])
+}
