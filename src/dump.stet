@@ -7,6 +7,7 @@ import ./ring { Ring }
 
 const magic = "ERNG"
 const version = 1
+pub const header_size = 20
 const name_size = 32
 const event_type_size = 40
 const slot_size = 12
@@ -22,7 +23,7 @@ pub type Problem =
   | not_a_dump
   | unknown_version(Int)
   | cut_short
-  | extra_bytes(Int)
+  | extra_bytes
   | bad_checksum
   | bad_header
   | bad_name(Int)
@@ -36,7 +37,7 @@ Problem is Shown {
       :not_a_dump => "it isn't an event ring dump"
       :unknown_version(found) => "its format is version {found}, and only {version} is supported"
       :cut_short => "it's cut short"
-      :extra_bytes(count) => "it has extra bytes after its end ({count})"
+      :extra_bytes => "it's longer than its header says"
       :bad_checksum => "it's damaged, since its checksum doesn't match"
       :bad_header => "its header places entries outside the ring"
       :bad_name(event) => "the name of event type {event} is empty or isn't UTF-8"
@@ -49,27 +50,30 @@ Problem is Shown {
 
 type Header { event_count: u16, capacity: u32, used: u32, oldest_slot: u32 }
 
-pub fn decode(bytes: [u8]) -> Dump {
-  var input = cursor.new(bytes.strip_prefix(magic) else fail Problem.not_a_dump)
-  dump = read_dump(edit input, bytes) catch cursor.Error(_) { fail Problem.cut_short }
-  dump
+fn Header.dump_size(self) -> Size {
+  header_size + Int(@event_count) * event_type_size + Int(@capacity) * slot_size + checksum_size
 }
 
-fn read_dump(edit input: Cursor, whole: [u8]) -> Dump {
-  header = read_header(edit input)
+// Returns the size of the dump that starts with these bytes, from its header alone.
+pub fn expected_size(start: [u8]) -> Size { read_header(start).dump_size() }
+
+pub fn decode(bytes: [u8]) -> Dump {
+  header = read_header(bytes)
 
   // This comes before anything is allocated for the sizes that the header gives.
-  size =
-    Int(header.event_count) * event_type_size + Int(header.capacity) * slot_size + checksum_size
-  if input.remaining() < size { fail Problem.cut_short }
-  if input.remaining() > size { fail Problem.extra_bytes(input.remaining() - size) }
-  end = whole.size - checksum_size
-  if whole.le32(end) != crc.crc32(0, whole[..end]) { fail Problem.bad_checksum }
+  if bytes.size < header.dump_size() { fail Problem.cut_short }
+  if bytes.size > header.dump_size() { fail Problem.extra_bytes }
+  end = bytes.size - checksum_size
+  if bytes.le32(end) != crc.crc32(0, bytes[..end]) { fail Problem.bad_checksum }
+  read_body(bytes[header_size..end], header) catch cursor.Error(_) { panic("its size was checked") }
+}
+
+fn read_body(body: [u8], header: Header) -> Dump {
   if header.used > header.capacity or header.oldest_slot >= header.capacity {
     fail Problem.bad_header
   }
 
-  var events = List<EventType>(), counters = List<Counter>()
+  var input = cursor.new(body), events = List<EventType>(), counters = List<Counter>()
   for event in 0..header.event_count {
     events.push(read_event_type(edit input, event))
     counters.push(Counter { low: input.le16(), wraps: input.le32() })
@@ -83,14 +87,19 @@ fn read_dump(edit input: Cursor, whole: [u8]) -> Dump {
   Dump { events, ring: restored }
 }
 
-fn read_header(edit input: Cursor) -> Header {
-  found = input.le16()
-  if found != version { fail Problem.unknown_version(found) }
-  Header {
-    event_count: input.le16(),
-    capacity: input.le32(),
-    used: input.le32(),
-    oldest_slot: input.le32(),
+fn read_header(start: [u8]) -> Header {
+  var input = cursor.new(start.strip_prefix(magic) else fail Problem.not_a_dump)
+  {
+    found = input.le16()
+    if found != version { fail Problem.unknown_version(found) }
+    Header {
+      event_count: input.le16(),
+      capacity: input.le32(),
+      used: input.le32(),
+      oldest_slot: input.le32(),
+    }
+  } catch cursor.Error(_) {
+    fail Problem.cut_short
   }
 }
 

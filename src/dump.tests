@@ -45,7 +45,7 @@ test "each kind of damage has its reason" {
   expect decode("hello") fails Problem.not_a_dump
   expect decode(with_byte(4, 2)) fails Problem.unknown_version(2)
   expect decode(with_byte(11, 0xff)) fails Problem.cut_short
-  expect decode(sealed(body()) + [0]) fails Problem.extra_bytes(1)
+  expect decode(sealed(body()) + [0]) fails Problem.extra_bytes
   expect decode(body() + [0, 0, 0, 0]) fails Problem.bad_checksum
   expect decode(with_byte(12, 4)) fails Problem.bad_header
   expect decode(with_byte(16, 3)) fails Problem.bad_header

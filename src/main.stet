@@ -35,8 +35,21 @@ fn run_on_screen(edit app: App) -> ui.Ending {
   ending
 }
 
+// Reads the header first, so that a disk image or a device that's named by mistake isn't read
+// whole.
+fn load(path: Path) -> dump.Dump {
+  var input = io.reader(path)
+  _ = input.fill(dump.header_size)
+  size = dump.expected_size(input.buffered())
+  bytes = input.read_all(size) catch io.Error { reason: :too_large, .. } {
+    fail dump.Problem.extra_bytes
+  }
+
+  dump.decode(bytes)
+}
+
 fn browse(file: cli.File) -> u8 {
-  loaded = dump.decode(io.read(file.path())) catch e {
+  loaded = load(file.path()) catch e {
     return match e {
       io.Error(reason) => io.report(1, "ringview: {reason}")
       dump.Problem(problem) => io.report(1, "ringview: can't load {file}: {problem}")

@@ -54,6 +54,11 @@ test "a missing or damaged dump is refused before the screen is touched" {
   expect Stdout.out.is_empty()
 }
 
+test "a file that goes on past the dump's end is refused" {
+  Fs.files["pump.ring"].push(0)
+  expect main() == 1 and has_logged("it's longer than its header says")
+}
+
 test "it needs a dump or --sample, and not both" {
   Env.arguments = if each(true, false) { [] } else { ["--sample", "pump.ring"] }
   expect main() == 2 and has_logged("give either a DUMP or --sample")
