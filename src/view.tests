@@ -35,7 +35,7 @@ fn selection_after(groups: [Str], dump: Dump = small_dump()) -> Text {
 
 test "the entries are listed in write order" {
   screen = screen_after([])
-  expect screen[0] == "pump.ring 6 of 6 slots used"
+  expect screen[0] == "Entries Summary pump.ring 6 of 6 slots used"
   expect screen.filter(line => line.starts_with("0d")) == [
     "0d 00:00:10.000 fault brownout 1",
     "0d 00:00:20.000 info radio_tx 2",
@@ -54,4 +54,22 @@ test "the newest entry starts selected, and keys move the selection" {
 
 test "an empty ring says so" {
   expect screen_after([up], dump_after(4, [])).has("The ring is empty.")
+}
+
+test "Tab opens the summary, which lists every event type with the most severe first" {
+  expect screen_after(["\t"])[1..8] == [
+    "Event Severity Written Retained Lost Wraps",
+    "brownout fault 2 2 0 0",
+    "watchdog fault 0 0 0 0",
+    "battery_low warning 1 1 0 0",
+    "radio_tx info 2 2 0 0",
+    "tick debug 3 1 2 0",
+    "8 written = 6 retained + 2 lost",
+  ]
+  expect selection_after([up, "\t", "\t"]) == selection_after([up])
+}
+
+test "the summary is exact after a counter wraps" {
+  screen = screen_after(["\t"], dump_after(3, List.filled(65_537, (1, fixtures.Event.tick))))
+  expect screen.has("tick debug 65,537 3 65,534 1")
 }

@@ -1,0 +1,22 @@
+// How many of each event type were written, retained and lost.
+import ./ring { Ring }
+
+// The counters of many event types can add up to more than an Int holds.
+pub data Totals { written: i128 = 0, retained: i128 = 0, lost: i128 = 0 }
+
+pub fn totals(ring: Ring, events: [Size]) -> Totals {
+  require every event in events { event < ring.tallies.size }
+  claim result.lost + result.retained == result.written
+  claim result.written == events.sum(event => ring.tallies[event].written.total())
+  claim result.lost == events.sum(event => ring.tallies[event].lost)
+
+  var sums = Totals {}
+  for event in events {
+    tally = ring.tallies[event]
+    sums.written += tally.written.total()
+    sums.retained += tally.retained()
+    sums.lost += tally.lost
+  }
+
+  sums
+}
