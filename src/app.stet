@@ -1,11 +1,18 @@
 // What the viewer is showing, and what the user can do to it. It knows nothing about the screen.
 import ./dump { Dump }
 import ./entry { Entry }
+import ./search
 import ./summary { Totals }
+import ./timeline
 
 pub table Page | title: Str {
   entries      | "Entries"
   summary      | "Summary"
+}
+
+// What the user can be asked to type.
+pub table Prompt | label: Str | placeholder: Str {
+  filter         | "Filter:"  | "part of an event's name"
 }
 
 // The state is copied at every key, so whatever grows with the dump is Frozen.
@@ -13,37 +20,82 @@ pub type App {
   pub readonly file_name: Text,
   pub readonly dump: Frozen<Dump>,
   pub readonly page: Page = :entries,
+  pub readonly filter: Text = "",
 
-  // The list of entries, and the selected row.
+  // The entries that match the filter, and the selected row.
   pub readonly rows: Frozen<List<Entry>>,
-  pub readonly selected: Size,
+  pub readonly selected: Size = 0,
 
-  // The event types that the summary lists, their totals, and the selected row.
+  // The entry that the user last chose. The selection stays near it as the rows change.
+  anchor: Entry?,
+
+  // The event types that match the filter, their totals, and the selected row.
   pub readonly events: Frozen<List<Size>>,
-  pub readonly totals: Totals,
+  pub readonly totals: Totals = Totals {},
   pub selected_event: Size = 0,
+
+  // The open prompt, and what's been typed at it.
+  pub readonly prompt: Prompt? = none,
+  pub readonly typed: Text = "",
 }
 
 // Starts at the newest entry.
 pub fn App.new(file_name: Str, take dump: Dump) -> App {
-  events = most_severe_first(dump)
-  App {
+  var app = App {
     file_name,
-    selected: max(dump.ring.entries.size - 1, 0),
-    rows: Frozen.of(dump.ring.entries),
-    totals: summary.totals(dump.ring, events),
-    events: Frozen.of(events),
+    anchor: dump.ring.entries.last(),
     dump: Frozen.of(dump),
+    rows: Frozen.of([]),
+    events: Frozen.of([]),
   }
+
+  app.refresh()
+  app
 }
 
-fn most_severe_first(dump: Dump) -> List<Size> {
-  events = List.filled_by(dump.events.size, event => Size(event))
-  events.sorted_by(event => -Int(dump.events[event].severity))
+fn App.refresh(edit self) {
+  events = search.matching_events(@dump.events, @filter)
+  rows = search.entries_of(@dump.ring, events)
+  if @anchor is some(anchor) {
+    @selected = rows.find_last_where(row => row == anchor) else timeline.nearest(rows, anchor.time)
+  }
+
+  @totals = summary.totals(@dump.ring, events)
+  (@rows, @events) = (Frozen.of(rows), Frozen.of(events))
 }
 
-pub fn App.select(edit self, row: Size) { @selected = row }
+pub fn App.select(edit self, row: Size) {
+  @selected = row
+  if @rows.value.get(row) is some(entry) { @anchor = entry }
+}
 
 pub fn App.turn_page(edit self) {
   @page = if @page is :entries { :summary } else { :entries }
+}
+
+pub fn App.set_filter(edit self, filter: Str) {
+  (@filter, @selected_event) = (filter, 0)
+  @refresh()
+}
+
+pub fn App.open_prompt(edit self, prompt: Prompt) {
+  @prompt = prompt
+  @typed = @filter
+}
+
+// The filter follows each key, without waiting for Enter.
+pub fn App.set_typed(edit self, typed: Str) {
+  @typed = typed
+  if @prompt == :filter { @set_filter(typed) }
+}
+
+pub fn App.accept_prompt(edit self) {
+  // If the filter is cleared later, the user sees what happened around the entry that it found.
+  @select(@selected)
+  @prompt = none
+}
+
+pub fn App.cancel_prompt(edit self) {
+  if @prompt == :filter { @set_filter("") }
+  @prompt = none
 }

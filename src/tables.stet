@@ -1,6 +1,8 @@
 // The two tables: the ring's entries, and the summary of each event type.
+import unicode
+import extra/fuzzy
 import extra/term_ui as ui
-import extra/tui { Style }
+import extra/tui { Run, Style }
 import ./app { App }
 import ./clock
 import ./entry { Severity }
@@ -30,8 +32,10 @@ table style_of(severity: Severity) -> Style {
 
 pub fn entries(edit app: App) {
   count = app.rows.value.size
-  if count == 0 { return notice("The ring is empty.") }
+  if app.dump.ring.entries.is_empty() { return notice("The ring is empty.") }
+  if count == 0 { return notice("No retained entry matches the filter.") }
 
+  query = fuzzy.query(app.filter)
   selected = ui.table_list(
     "entries",
     entry_columns,
@@ -44,18 +48,20 @@ pub fn entries(edit app: App) {
       match column {
         0 => ui.label(clock.format(entry.time), style: style, align: :right)
         1 => ui.label(entry.severity.name, style: style)
-        2 => ui.label(app.dump.events[entry.event].name, style: style)
+        2 => name_cell(app.dump.events[entry.event].name, query, style)
         else => ui.label("{entry.value}", style: style, align: :right)
       }
     },
   )
-  app.select(selected)
+  if selected != app.selected { app.select(selected) }
 }
 
 pub fn summary(edit app: App) {
   count = app.events.value.size
-  if count == 0 { return notice("The dump has no event types.") }
+  if app.dump.events.is_empty() { return notice("The dump has no event types.") }
+  if count == 0 { return notice("No event type matches the filter.") }
 
+  query = fuzzy.query(app.filter)
   app.selected_event = ui.table_list(
     "summary",
     summary_columns,
@@ -67,7 +73,7 @@ pub fn summary(edit app: App) {
       (event_type, tally) = (app.dump.events[event], app.dump.ring.tallies[event])
       style = style_of(event_type.severity)
       match column {
-        0 => ui.label(event_type.name, style: style)
+        0 => name_cell(event_type.name, query, style)
         1 => ui.label(event_type.severity.name, style: style)
         2 => number_cell(tally.written.total())
         3 => number_cell(tally.retained())
@@ -76,6 +82,17 @@ pub fn summary(edit app: App) {
       }
     },
   )
+}
+
+// Underlines the letters that the filter matched.
+fn name_cell(name: Str, query: fuzzy.Query, style: Style) {
+  matched = query.match_offsets(name)
+  var runs = List<Run>()
+  for (offset, letter) in unicode.char_indices(name) {
+    runs.push(Run { text: "{letter}", style: Style { ..style, underline: matched.has(offset) } })
+  }
+
+  ui.styled_text(runs, wraps: false)
 }
 
 fn number_cell(number: Int) {

@@ -1,7 +1,7 @@
 // What the screen shows, and what each key does.
 import extra/term_ui as ui
 import extra/tui { Style }
-import ./app { App, Page }
+import ./app { App, Page, Prompt }
 import ./tables
 
 // This runs again after every key, so change the state only inside a handler.
@@ -16,8 +16,26 @@ pub fn show(edit app: App) {
   ui.separator()
   totals_line(app)
   if ui.is_pressed(:tab, help: "page") { app.turn_page() }
+  if app.prompt is some(prompt) { prompt_line(edit app, prompt) } else { commands(edit app) }
+}
+
+fn commands(edit app: App) {
+  if ui.is_pressed(:char('/'), help: "filter") { app.open_prompt(:filter) }
+  if not app.filter.is_empty() and ui.is_pressed(:escape, help: "clear") { app.set_filter("") }
   if ui.is_pressed(:char('q'), help: "quit") { ui.quit() }
   ui.key_help()
+}
+
+fn prompt_line(edit app: App, prompt: Prompt) {
+  ui.row(gap: 1, () => {
+    ui.label(prompt.label, style: Style { bold: true })
+    var typed = copy app.typed
+    is_entered = ui.text_input(prompt.name, edit typed, placeholder: prompt.placeholder)
+    if typed != app.typed { app.set_typed(typed) }
+    if is_entered { app.accept_prompt() }
+  })
+
+  if ui.is_pressed(:escape) { app.cancel_prompt() }
 }
 
 fn heading(app: App) {
@@ -37,5 +55,6 @@ fn totals_line(app: App) {
   written = "{app.totals.written}".with_commas()
   retained = "{app.totals.retained}".with_commas()
   lost = "{app.totals.lost}".with_commas()
-  ui.text("{written} written = {retained} retained + {lost} lost")
+  scope = if app.filter.is_blank() { "All events" } else { "Matching \"{app.filter}\"" }
+  ui.text("{scope}: {written} written = {retained} retained + {lost} lost")
 }

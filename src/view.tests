@@ -4,6 +4,7 @@ import ./fixtures { dump_after, small_dump }
 
 const up = "\x1b[A"
 const home = "\x1b[H"
+const escape = "\x1b"
 
 fn render(edit session: ui.Session, edit app: App) -> tui.Frame {
   session.render((edit provider) => with ui.View = edit provider { show(edit app) })
@@ -64,7 +65,7 @@ test "Tab opens the summary, which lists every event type with the most severe f
     "battery_low warning 1 1 0 0",
     "radio_tx info 2 2 0 0",
     "tick debug 3 1 2 0",
-    "8 written = 6 retained + 2 lost",
+    "All events: 8 written = 6 retained + 2 lost",
   ]
   expect selection_after([up, "\t", "\t"]) == selection_after([up])
 }
@@ -72,4 +73,42 @@ test "Tab opens the summary, which lists every event type with the most severe f
 test "the summary is exact after a counter wraps" {
   screen = screen_after(["\t"], dump_after(3, List.filled(65_537, (1, fixtures.Event.tick))))
   expect screen.has("tick debug 65,537 3 65,534 1")
+}
+
+fn entries_after(groups: [Str]) -> List<Text> {
+  screen_after(groups).filter(line => line.starts_with("0d"))
+}
+
+test "typing brwn narrows both pages to brownouts, before Enter" {
+  expect entries_after(["/brwn"])
+    == ["0d 00:00:10.000 fault brownout 1", "0d 00:02:10.000 fault brownout 5"]
+  expect screen_after(["/brwn", "\t"])[2..] == [
+    "brownout fault 2 2 0 0",
+    "Matching \"brwn\": 2 written = 2 retained + 0 lost",
+    "Filter: brwn",
+  ]
+}
+
+test "Esc clears the filter, while it's being typed or afterward" {
+  expect screen_after(["/brwn", escape]) == screen_after([])
+  expect screen_after(["/brwn\r", escape]) == screen_after([])
+}
+
+test "a command's letter is only text at a prompt" {
+  expect screen_after(["/q"]).last() == "Filter: q"
+  expect screen_after(["/q"]).has("No retained entry matches the filter.")
+  expect screen_after(["/q\t"]).has("No event type matches the filter.")
+}
+
+test "the selection stays near its entry as the filter changes" {
+  expect selection_after([up, "/rad"]) == selection_after([up])
+  expect selection_after([up, "/zz", escape]) == selection_after([up])
+  expect selection_after(["/brwn\r", escape]) == "0d 00:02:10.000 fault brownout 5"
+  expect selection_after(["/brwn", up, escape]) == "0d 00:00:10.000 fault brownout 1"
+}
+
+test "a name can't send control codes to the terminal" {
+  var dump = small_dump()
+  dump.events[0].name = "a\x1b[2J\nb"
+  expect selection_after([], dump) == "0d 01:06:41.000 debug a?[2J?b 7"
 }

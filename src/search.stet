@@ -1,0 +1,29 @@
+// Narrows a dump to the events whose names match what the user has typed.
+import extra/fuzzy
+import ./dump { EventType }
+import ./entry { Entry }
+import ./ring { Ring }
+
+// Returns the best match first, or with nothing typed, the most severe event type first.
+pub fn matching_events(types: [EventType], typed: Str) -> List<Size> {
+  events = List.filled_by(types.size, event => Size(event))
+  by_severity = events.sorted_by(event => -Int(types[event].severity))
+  names = by_severity.map(event => "{types[event].name}")
+  fuzzy.query(typed).best_match_indexes(names, names.size).map(at => by_severity[at])
+}
+
+pub fn entries_of(ring: Ring, events: [Size]) -> List<Entry> {
+  require every event in events { event < ring.tallies.size }
+  claim result == ring.entries.filter(entry => events.has(entry.event))
+
+  var is_wanted = List.filled(ring.tallies.size, false)
+  for at, event in events {
+    invariant is_wanted.size == ring.tallies.size
+    invariant every other in 0..is_wanted.size { is_wanted[other] == events[..at].has(other) }
+
+    is_wanted[event] = true
+  }
+
+  proof filter_same(ring.entries, entry => is_wanted[entry.event], entry => events.has(entry.event))
+  ring.entries.filter(entry => is_wanted[entry.event])
+}
