@@ -3,7 +3,7 @@ import ./dump { Dump }
 import ./entry { Entry }
 import ./search
 import ./summary { Totals }
-import ./timeline
+import ./timeline { Step }
 
 pub table Page | title: Str {
   entries      | "Entries"
@@ -21,6 +21,7 @@ pub type App {
   pub readonly dump: Frozen<Dump>,
   pub readonly page: Page = :entries,
   pub readonly filter: Text = "",
+  pub step: Step = :minute,
 
   // The entries that match the filter, and the selected row.
   pub readonly rows: Frozen<List<Entry>>,
@@ -67,6 +68,14 @@ fn App.refresh(edit self) {
 pub fn App.select(edit self, row: Size) {
   @selected = row
   if @rows.value.get(row) is some(entry) { @anchor = entry }
+}
+
+pub fn App.step_later(edit self) {
+  if not @rows.value.is_empty() { @select(timeline.later(@rows.value, @selected, @step)) }
+}
+
+pub fn App.step_earlier(edit self) {
+  if not @rows.value.is_empty() { @select(timeline.earlier(@rows.value, @selected, @step)) }
 }
 
 pub fn App.turn_page(edit self) {

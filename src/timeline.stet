@@ -2,6 +2,36 @@
 // may not be sorted.
 import ./entry { Entry, Time }
 
+// How far one key press moves, from the shortest to the longest.
+pub table Step | ms: Int    | title: Str {
+  second       | 1000       | "1s"
+  ten_seconds  | 10_000     | "10s"
+  minute       | 60_000     | "1m"
+  ten_minutes  | 600_000    | "10m"
+  hour         | 3_600_000  | "1h"
+  day          | 86_400_000 | "1d"
+}
+
+pub fn Step.next(self) -> Step { Step.all[(Int(self) + 1) % Step.all.size] }
+
+fn is_a_step_away(a: Entry, b: Entry, step: Step) -> Bool { (a.time - b.time).abs() >= step.ms }
+
+// Returns the next row that's at least a step away in time, or else the last row.
+pub fn later(rows: [Entry], from: Size, step: Step) -> Size {
+  require from < rows.size
+
+  ahead =
+    rows[from..].find_where(row => is_a_step_away(row, rows[from], step)) else return rows.size - 1
+  from + ahead
+}
+
+// Returns the previous row that's at least a step away in time, or else the first row.
+pub fn earlier(rows: [Entry], from: Size, step: Step) -> Size {
+  require from < rows.size
+
+  rows[..from].find_last_where(row => is_a_step_away(row, rows[from], step)) else 0
+}
+
 // Returns the first of the rows that are closest to this time, or 0 if there are no rows.
 pub fn nearest(rows: [Entry], time: Time) -> Size {
   claim result < rows.size or result == 0

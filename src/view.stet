@@ -22,8 +22,15 @@ pub fn show(edit app: App) {
 fn commands(edit app: App) {
   if ui.is_pressed(:char('/'), help: "filter") { app.open_prompt(:filter) }
   if not app.filter.is_empty() and ui.is_pressed(:escape, help: "clear") { app.set_filter("") }
+  if app.page is :entries { time_commands(edit app) }
   if ui.is_pressed(:char('q'), help: "quit") { ui.quit() }
   ui.key_help()
+}
+
+fn time_commands(edit app: App) {
+  if ui.is_pressed(:left, help: "-{app.step.title}") { app.step_earlier() }
+  if ui.is_pressed(:right, help: "+{app.step.title}") { app.step_later() }
+  if ui.is_pressed(:char('s'), help: "step") { app.step = app.step.next() }
 }
 
 fn prompt_line(edit app: App, prompt: Prompt) {

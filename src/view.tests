@@ -3,6 +3,8 @@ import ./dump { Dump }
 import ./fixtures { dump_after, small_dump }
 
 const up = "\x1b[A"
+const left = "\x1b[D"
+const right = "\x1b[C"
 const home = "\x1b[H"
 const escape = "\x1b"
 
@@ -111,4 +113,11 @@ test "a name can't send control codes to the terminal" {
   var dump = small_dump()
   dump.events[0].name = "a\x1b[2J\nb"
   expect selection_after([], dump) == "0d 01:06:41.000 debug a?[2J?b 7"
+}
+
+test "Left and Right scroll by time, and s changes how far" {
+  expect selection_after([left]) == "0d 00:02:10.000 fault brownout 5"
+  expect selection_after([home, right]) == "0d 00:01:40.000 warning battery_low 4"
+  expect selection_after([home, "s", right]) == "0d 01:06:40.000 info radio_tx 6"
+  expect selection_after(["/zz\r", left, right, escape]) == selection_after([])
 }
