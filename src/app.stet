@@ -1,4 +1,5 @@
 // What the viewer is showing, and what the user can do to it. It knows nothing about the screen.
+import ./clock
 import ./dump { Dump }
 import ./entry { Entry }
 import ./search
@@ -13,6 +14,7 @@ pub table Page | title: Str {
 // What the user can be asked to type.
 pub table Prompt | label: Str | placeholder: Str {
   filter         | "Filter:"  | "part of an event's name"
+  time           | "Go to:"   | "2d 03:15, or 03:15:20 on this day"
 }
 
 // The state is copied at every key, so whatever grows with the dump is Frozen.
@@ -35,9 +37,10 @@ pub type App {
   pub readonly totals: Totals = Totals {},
   pub selected_event: Size = 0,
 
-  // The open prompt, and what's been typed at it.
+  // The open prompt, what's been typed at it, and why that was refused.
   pub readonly prompt: Prompt? = none,
   pub readonly typed: Text = "",
+  pub readonly complaint: Text = "",
 }
 
 // Starts at the newest entry.
@@ -88,19 +91,33 @@ pub fn App.set_filter(edit self, filter: Str) {
 }
 
 pub fn App.open_prompt(edit self, prompt: Prompt) {
-  @prompt = prompt
-  @typed = @filter
+  (@prompt, @complaint) = (prompt, "")
+  @typed = if prompt is :filter { @filter } else { "" }
 }
 
 // The filter follows each key, without waiting for Enter.
 pub fn App.set_typed(edit self, typed: Str) {
-  @typed = typed
+  (@typed, @complaint) = (typed, "")
   if @prompt == :filter { @set_filter(typed) }
 }
 
+// An answer that's refused stays at the prompt, to be corrected.
 pub fn App.accept_prompt(edit self) {
-  // If the filter is cleared later, the user sees what happened around the entry that it found.
-  @select(@selected)
+  prompt = @prompt else return
+  match prompt {
+    // If the filter is cleared later, the user sees what happened around the entry that it found.
+    :filter => @select(@selected)
+    :time => {
+      time = clock.parse(@typed, @rows.value.get(@selected)?.time else 0) else {
+        @complaint = "Type a time such as 2d 03:15:20."
+        return
+      }
+
+      @page = :entries
+      @select(timeline.nearest(@rows.value, time))
+    }
+  }
+
   @prompt = none
 }
 

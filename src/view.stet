@@ -31,6 +31,7 @@ fn time_commands(edit app: App) {
   if ui.is_pressed(:left, help: "-{app.step.title}") { app.step_earlier() }
   if ui.is_pressed(:right, help: "+{app.step.title}") { app.step_later() }
   if ui.is_pressed(:char('s'), help: "step") { app.step = app.step.next() }
+  if ui.is_pressed(:char('t'), help: "time") { app.open_prompt(:time) }
 }
 
 fn prompt_line(edit app: App, prompt: Prompt) {
@@ -40,6 +41,7 @@ fn prompt_line(edit app: App, prompt: Prompt) {
     is_entered = ui.text_input(prompt.name, edit typed, placeholder: prompt.placeholder)
     if typed != app.typed { app.set_typed(typed) }
     if is_entered { app.accept_prompt() }
+    ui.label(app.complaint, style: Style { color: :red })
   })
 
   if ui.is_pressed(:escape) { app.cancel_prompt() }

@@ -121,3 +121,13 @@ test "Left and Right scroll by time, and s changes how far" {
   expect selection_after([home, "s", right]) == "0d 01:06:40.000 info radio_tx 6"
   expect selection_after(["/zz\r", left, right, escape]) == selection_after([])
 }
+
+test "t goes to the entry that's nearest to a time" {
+  expect selection_after(["t0:01:30\r"]) == "0d 00:01:40.000 warning battery_low 4"
+  expect selection_after(["/brwn\r", "t9d\r"]) == "0d 00:02:10.000 fault brownout 5"
+}
+
+test "a time that's refused stays at the prompt, and Esc gives up" {
+  expect screen_after(["tnoon\r"]).last() == "Go to: noon Type a time such as 2d 03:15:20."
+  expect screen_after(["/brwn\r", "tnoon\r", escape]) == screen_after(["/brwn\r"])
+}
