@@ -2,6 +2,7 @@
 import ./clock
 import ./dump { Dump }
 import ./entry { Entry }
+import ./ring { Ring }
 import ./search
 import ./summary { Totals }
 import ./timeline { Step }
@@ -12,9 +13,10 @@ pub table Page | title: Str {
 }
 
 // What the user can be asked to type.
-pub table Prompt | label: Str | placeholder: Str {
-  filter         | "Filter:"  | "part of an event's name"
-  time           | "Go to:"   | "2d 03:15, or 03:15:20 on this day"
+pub table Prompt | label: Str     | placeholder: Str {
+  filter         | "Filter:"      | "part of an event's name"
+  time           | "Go to:"       | "2d 03:15, or 03:15:20 on this day"
+  slots          | "Replay with:" | "a number of slots"
 }
 
 // The state is copied at every key, so whatever grows with the dump is Frozen.
@@ -24,6 +26,9 @@ pub type App {
   pub readonly page: Page = :entries,
   pub readonly filter: Text = "",
   pub step: Step = :minute,
+
+  // The ring that both pages show, which is the device's own or a replay into a smaller one.
+  pub readonly ring: Frozen<Ring>,
 
   // The entries that match the filter, and the selected row.
   pub readonly rows: Frozen<List<Entry>>,
@@ -48,6 +53,7 @@ pub fn App.new(file_name: Str, take dump: Dump) -> App {
   var app = App {
     file_name,
     anchor: dump.ring.entries.last(),
+    ring: Frozen.of(dump.ring),
     dump: Frozen.of(dump),
     rows: Frozen.of([]),
     events: Frozen.of([]),
@@ -59,12 +65,12 @@ pub fn App.new(file_name: Str, take dump: Dump) -> App {
 
 fn App.refresh(edit self) {
   events = search.matching_events(@dump.events, @filter)
-  rows = search.entries_of(@dump.ring, events)
+  rows = search.entries_of(@ring.value, events)
   if @anchor is some(anchor) {
     @selected = rows.find_last_where(row => row == anchor) else timeline.nearest(rows, anchor.time)
   }
 
-  @totals = summary.totals(@dump.ring, events)
+  @totals = summary.totals(@ring.value, events)
   (@rows, @events) = (Frozen.of(rows), Frozen.of(events))
 }
 
@@ -90,6 +96,20 @@ pub fn App.set_filter(edit self, filter: Str) {
   @refresh()
 }
 
+pub fn App.is_replaying(self) -> Bool { @ring.capacity < @dump.ring.capacity }
+
+// Always starts from the device's ring, so that growing a replay brings its entries back.
+fn App.replay(edit self, slots: Size) {
+  @ring = Frozen.of(@dump.ring.replay(slots))
+  @refresh()
+}
+
+pub fn App.halve_ring(edit self) { @replay(@ring.capacity.ceil_div(2)) }
+
+pub fn App.double_ring(edit self) { @replay(min(@ring.capacity * 2, @dump.ring.capacity)) }
+
+pub fn App.end_replay(edit self) { @replay(@dump.ring.capacity) }
+
 pub fn App.open_prompt(edit self, prompt: Prompt) {
   (@prompt, @complaint) = (prompt, "")
   @typed = if prompt is :filter { @filter } else { "" }
@@ -107,18 +127,28 @@ pub fn App.accept_prompt(edit self) {
   match prompt {
     // If the filter is cleared later, the user sees what happened around the entry that it found.
     :filter => @select(@selected)
-    :time => {
-      time = clock.parse(@typed, @rows.value.get(@selected)?.time else 0) else {
-        @complaint = "Type a time such as 2d 03:15:20."
-        return
-      }
-
-      @page = :entries
-      @select(timeline.nearest(@rows.value, time))
-    }
+    :time => @go_to_typed_time()
+    :slots => @replay_typed_slots()
   }
 
-  @prompt = none
+  if @complaint.is_empty() { @prompt = none }
+}
+
+fn App.go_to_typed_time(edit self) {
+  if clock.parse(@typed, @rows.value.get(@selected)?.time else 0) is some(time) {
+    @select(timeline.nearest(@rows.value, time))
+  } else {
+    @complaint = "Type a time such as 2d 03:15:20."
+  }
+}
+
+// A larger ring would have kept entries that the dump doesn't have, so it can't be replayed.
+fn App.replay_typed_slots(edit self) {
+  if @typed.trim().replace(",", "").to_int() is some(slots) and 1 <= slots <= @dump.ring.capacity {
+    @replay(slots)
+  } else {
+    @complaint = "Type a number from 1 to {@dump.ring.capacity.with_commas()}."
+  }
 }
 
 pub fn App.cancel_prompt(edit self) {

@@ -23,6 +23,10 @@ const summary_columns = [
   ui.TableColumn { title: "  Wraps", width: :fit, align: :right },
 ]
 
+// A replay adds how many more of each event were lost than on the device.
+const replay_columns =
+  summary_columns[..] + [ui.TableColumn { title: "  More lost", width: :fit, align: :right }]
+
 table style_of(severity: Severity) -> Style {
   :debug   => Style { dim: true }
   :info    => Style {}
@@ -62,15 +66,16 @@ pub fn summary(edit app: App) {
   if count == 0 { return notice("No event type matches the filter.") }
 
   query = fuzzy.query(app.filter)
+  columns = if app.is_replaying() { replay_columns[..] } else { summary_columns[..] }
   app.selected_event = ui.table_list(
     "summary",
-    summary_columns,
+    columns,
     count,
     app.selected_event,
     takes_focus: false,
     (row, column) => {
       event = app.events.value[row]
-      (event_type, tally) = (app.dump.events[event], app.dump.ring.tallies[event])
+      (event_type, tally) = (app.dump.events[event], app.ring.tallies[event])
       style = style_of(event_type.severity)
       match column {
         0 => name_cell(event_type.name, query, style)
@@ -78,7 +83,8 @@ pub fn summary(edit app: App) {
         2 => number_cell(tally.written.total())
         3 => number_cell(tally.retained())
         4 => number_cell(tally.lost)
-        else => number_cell(tally.written.wraps)
+        5 => number_cell(tally.written.wraps)
+        else => number_cell(tally.lost - app.dump.ring.tallies[event].lost)
       }
     },
   )

@@ -7,6 +7,7 @@ import ./tables
 // This runs again after every key, so change the state only inside a handler.
 pub fn show(edit app: App) {
   heading(app)
+  if app.is_replaying() { replay_banner(app) }
   ui.separator()
   match app.page {
     :entries => tables.entries(edit app)
@@ -22,9 +23,19 @@ pub fn show(edit app: App) {
 fn commands(edit app: App) {
   if ui.is_pressed(:char('/'), help: "filter") { app.open_prompt(:filter) }
   if not app.filter.is_empty() and ui.is_pressed(:escape, help: "clear") { app.set_filter("") }
+  replay_commands(edit app)
   if app.page is :entries { time_commands(edit app) }
   if ui.is_pressed(:char('q'), help: "quit") { ui.quit() }
   ui.key_help()
+}
+
+fn replay_commands(edit app: App) {
+  if ui.is_pressed(:char('r'), help: "replay") { app.open_prompt(:slots) }
+  if ui.is_pressed(:char('-'), help: "halve") { app.halve_ring() }
+  if app.is_replaying() and ui.is_pressed(:char('+'), help: "double") { app.double_ring() }
+  if app.is_replaying() and app.filter.is_empty() and ui.is_pressed(:escape, help: "end replay") {
+    app.end_replay()
+  }
 }
 
 fn time_commands(edit app: App) {
@@ -48,7 +59,7 @@ fn prompt_line(edit app: App, prompt: Prompt) {
 }
 
 fn heading(app: App) {
-  ring = app.dump.ring
+  ring = app.ring.value
   ui.row(gap: 2, () => {
     for page in Page.all {
       is_open = page == app.page
@@ -58,6 +69,15 @@ fn heading(app: App) {
     ui.label(app.file_name, align: :right, width: :fill)
     ui.label("{ring.entries.size.with_commas()} of {ring.capacity.with_noun("slot", "slots")} used")
   })
+}
+
+fn replay_banner(app: App) {
+  device = app.dump.ring
+  extra = (device.entries.size - app.ring.entries.size).with_noun("more entry", "more entries")
+  ui.text(
+    "Replay: a ring of {app.ring.capacity.with_commas()} would have lost {extra} than the device's {device.capacity.with_commas()}.",
+    style: Style { color: :cyan, bold: true },
+  )
 }
 
 fn totals_line(app: App) {

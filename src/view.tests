@@ -131,3 +131,75 @@ test "a time that's refused stays at the prompt, and Esc gives up" {
   expect screen_after(["tnoon\r"]).last() == "Go to: noon Type a time such as 2d 03:15:20."
   expect screen_after(["/brwn\r", "tnoon\r", escape]) == screen_after(["/brwn\r"])
 }
+
+test "a replay shows what a smaller ring would have kept and lost" {
+  expect entries_after(["r3\r"]) == [
+    "0d 00:00:10.000 fault brownout 1",
+    "0d 00:01:40.000 warning battery_low 4",
+    "0d 00:02:10.000 fault brownout 5",
+  ]
+  expect screen_after(["r3\r", "\t"])[..9] == [
+    "Entries Summary pump.ring 3 of 3 slots used",
+    "Replay: a ring of 3 would have lost 3 more entries than the device's 6.",
+    "Event Severity Written Retained Lost Wraps More lost",
+    "brownout fault 2 2 0 0 0",
+    "watchdog fault 0 0 0 0 0",
+    "battery_low warning 1 1 0 0 0",
+    "radio_tx info 2 0 2 0 2",
+    "tick debug 3 0 3 0 1",
+    "All events: 8 written = 3 retained + 5 lost",
+  ]
+}
+
+test "halving stops at one slot, and doubling or Esc comes back to the device's ring" {
+  expect screen_after(["-"]) == screen_after(["r3\r"])
+  expect entries_after(["------"]) == ["0d 00:02:10.000 fault brownout 5"]
+  expect screen_after(["---", "++++"]) == screen_after([])
+  expect screen_after(["/brwn\r", "-", escape]) == screen_after(["-"])
+  expect screen_after(["-", escape]) == screen_after([])
+}
+
+test "a filter doesn't change what a replay keeps" {
+  expect entries_after(["/radio\r", "r4\r"]) == ["0d 01:06:40.000 info radio_tx 6"]
+}
+
+test "only a ring that's no larger than the device's can be replayed" {
+  typed = each("0", "7", "-1", "x", "99999999999999999999")
+  expect screen_after(["r{typed}\r"]).last() == "Replay with: {typed} Type a number from 1 to 6."
+}
+
+const any_keys = [
+  "/",
+  "r",
+  "t",
+  "s",
+  "-",
+  "+",
+  "b",
+  "2",
+  "1d",
+  "\r",
+  "\t",
+  "\x7f",
+  escape,
+  up,
+  left,
+  right,
+  home,
+]
+
+test "whatever is pressed, the rows and the totals agree" (
+  writes: List<(u8, fixtures.Event)>,
+  choices: List<u8>,
+  size: (u8, u8),
+) {
+  dump = dump_after(5, writes.map(((seconds, event)) => (Int(seconds), event)))
+  var app = App.new("pump.ring", dump), session = ui.Session.new((size.0 % 100, size.1 % 20))
+  for choice in choices.first_items(30) {
+    session.send_keys(any_keys[choice % any_keys.size])
+    _ = render(edit session, edit app)
+    expect app.selected < max(app.rows.value.size, 1)
+    expect app.totals.retained == app.rows.value.size
+    expect app.dump.value == dump
+  }
+}
