@@ -91,7 +91,7 @@ pub fn App.turn_page(edit self) {
   @page = if @page is :entries { :summary } else { :entries }
 }
 
-pub fn App.set_filter(edit self, filter: Str) {
+fn App.set_filter(edit self, filter: Str) {
   (@filter, @selected_event) = (filter, 0)
   @refresh()
 }
@@ -108,7 +108,10 @@ pub fn App.halve_ring(edit self) { @replay(@ring.capacity.ceil_div(2)) }
 
 pub fn App.double_ring(edit self) { @replay(min(@ring.capacity * 2, @dump.ring.capacity)) }
 
-pub fn App.end_replay(edit self) { @replay(@dump.ring.capacity) }
+// Clears the filter, or if there's none, ends the replay.
+pub fn App.go_back(edit self) {
+  if @filter.is_empty() { @replay(@dump.ring.capacity) } else { @set_filter("") }
+}
 
 pub fn App.open_prompt(edit self, prompt: Prompt) {
   (@prompt, @complaint) = (prompt, "")

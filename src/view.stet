@@ -1,6 +1,6 @@
 // What the screen shows, and what each key does.
 import extra/term_ui as ui
-import extra/tui { Style }
+import extra/tui { Run, Style }
 import ./app { App, Page, Prompt }
 import ./tables
 
@@ -16,33 +16,45 @@ pub fn show(edit app: App) {
 
   ui.separator()
   totals_line(app)
-  if ui.is_pressed(:tab, help: "page") { app.turn_page() }
+  if ui.is_pressed(:tab) { app.turn_page() }
   if app.prompt is some(prompt) { prompt_line(edit app, prompt) } else { commands(edit app) }
 }
 
 fn commands(edit app: App) {
-  if ui.is_pressed(:char('/'), help: "filter") { app.open_prompt(:filter) }
-  if not app.filter.is_empty() and ui.is_pressed(:escape, help: "clear") { app.set_filter("") }
-  replay_commands(edit app)
+  if ui.is_pressed(:char('/')) { app.open_prompt(:filter) }
+  if ui.is_pressed(:escape) { app.go_back() }
+  if ui.is_pressed(:char('r')) { app.open_prompt(:slots) }
+  if ui.is_pressed(:char('-')) { app.halve_ring() }
+  if ui.is_pressed(:char('+')) { app.double_ring() }
   if app.page is :entries { time_commands(edit app) }
-  if ui.is_pressed(:char('q'), help: "quit") { ui.quit() }
-  ui.key_help()
-}
+  if ui.is_pressed(:char('q')) { ui.quit() }
 
-fn replay_commands(edit app: App) {
-  if ui.is_pressed(:char('r'), help: "replay") { app.open_prompt(:slots) }
-  if ui.is_pressed(:char('-'), help: "halve") { app.halve_ring() }
-  if app.is_replaying() and ui.is_pressed(:char('+'), help: "double") { app.double_ring() }
-  if app.is_replaying() and app.filter.is_empty() and ui.is_pressed(:escape, help: "end replay") {
-    app.end_replay()
-  }
+  // Two fixed lines, as at a prompt, so that the table keeps its height.
+  key_hints([
+    ("Tab", "page"),
+    ("/", "filter"),
+    ("r", "replay"),
+    ("-", "halve ring"),
+    ("+", "double"),
+    ("Esc", "back"),
+    ("q", "quit"),
+  ])
+  key_hints(match app.page {
+    :entries => [
+      ("↑↓", "row"),
+      ("←→", "by {app.step.title}"),
+      ("s", "change step"),
+      ("t", "go to time"),
+    ]
+    :summary => [("↑↓", "row")]
+  })
 }
 
 fn time_commands(edit app: App) {
-  if ui.is_pressed(:left, help: "-{app.step.title}") { app.step_earlier() }
-  if ui.is_pressed(:right, help: "+{app.step.title}") { app.step_later() }
-  if ui.is_pressed(:char('s'), help: "step") { app.step = app.step.next() }
-  if ui.is_pressed(:char('t'), help: "time") { app.open_prompt(:time) }
+  if ui.is_pressed(:left) { app.step_earlier() }
+  if ui.is_pressed(:right) { app.step_later() }
+  if ui.is_pressed(:char('s')) { app.step = app.step.next() }
+  if ui.is_pressed(:char('t')) { app.open_prompt(:time) }
 }
 
 fn prompt_line(edit app: App, prompt: Prompt) {
@@ -52,10 +64,25 @@ fn prompt_line(edit app: App, prompt: Prompt) {
     is_entered = ui.text_input(prompt.name, edit typed, placeholder: prompt.placeholder)
     if typed != app.typed { app.set_typed(typed) }
     if is_entered { app.accept_prompt() }
-    ui.label(app.complaint, style: Style { color: :red })
   })
 
   if ui.is_pressed(:escape) { app.cancel_prompt() }
+
+  if app.complaint.is_empty() {
+    key_hints([("Enter", "accept"), ("Esc", if prompt is :filter { "clear" } else { "cancel" })])
+  } else {
+    ui.label(app.complaint, style: Style { color: :red })
+  }
+}
+
+fn key_hints(hints: List<(Str, Text)>) {
+  var runs = List<Run>()
+  for (key, action) in hints {
+    runs.push(Run { text: key, style: Style { bold: true } })
+    runs.push(Run { text: " {action}  ", style: Style { dim: true } })
+  }
+
+  ui.styled_text(runs, wraps: false)
 }
 
 fn heading(app: App) {

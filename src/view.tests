@@ -88,6 +88,7 @@ test "typing brwn narrows both pages to brownouts, before Enter" {
     "brownout fault 2 2 0 0",
     "Matching \"brwn\": 2 written = 2 retained + 0 lost",
     "Filter: brwn",
+    "Enter accept Esc clear",
   ]
 }
 
@@ -97,7 +98,7 @@ test "Esc clears the filter, while it's being typed or afterward" {
 }
 
 test "a command's letter is only text at a prompt" {
-  expect screen_after(["/q"]).last() == "Filter: q"
+  expect screen_after(["/q"]).last_items(2) == ["Filter: q", "Enter accept Esc clear"]
   expect screen_after(["/q"]).has("No retained entry matches the filter.")
   expect screen_after(["/q\t"]).has("No event type matches the filter.")
 }
@@ -128,7 +129,8 @@ test "t goes to the entry that's nearest to a time" {
 }
 
 test "a time that's refused stays at the prompt, and Esc gives up" {
-  expect screen_after(["tnoon\r"]).last() == "Go to: noon Type a time such as 2d 03:15:20."
+  expect screen_after(["tnoon\r"]).last_items(2)
+    == ["Go to: noon", "Type a time such as 2d 03:15:20."]
   expect screen_after(["/brwn\r", "tnoon\r", escape]) == screen_after(["/brwn\r"])
 }
 
@@ -165,7 +167,8 @@ test "a filter doesn't change what a replay keeps" {
 
 test "only a ring that's no larger than the device's can be replayed" {
   typed = each("0", "7", "-1", "x", "99999999999999999999")
-  expect screen_after(["r{typed}\r"]).last() == "Replay with: {typed} Type a number from 1 to 6."
+  expect screen_after(["r{typed}\r"]).last_items(2)
+    == ["Replay with: {typed}", "Type a number from 1 to 6."]
 }
 
 const any_keys = [
@@ -202,4 +205,11 @@ test "whatever is pressed, the rows and the totals agree" (
     expect app.totals.retained == app.rows.value.size
     expect app.dump.value == dump
   }
+}
+
+test "the keys' hints fit in 80 columns, and show the step" {
+  expect screen_after(["s"]).last_items(2) == [
+    "Tab page / filter r replay - halve ring + double Esc back q quit",
+    "↑↓ row ←→ by 10m s change step t go to time",
+  ]
 }
