@@ -23,6 +23,7 @@ pub table Prompt | label: Str     | placeholder: Str {
 pub type App {
   pub readonly file_name: Text,
   pub readonly dump: Frozen<Dump>,
+  pub readonly follows_drop_rule: Bool,
   pub readonly page: Page = :entries,
   pub readonly filter: Text = "",
   pub step: Step = :minute,
@@ -52,6 +53,7 @@ pub type App {
 pub fn App.new(file_name: Str, take dump: Dump) -> App {
   var app = App {
     file_name,
+    follows_drop_rule: dump.follows_drop_rule(),
     anchor: dump.ring.entries.last(),
     ring: Frozen.of(dump.ring),
     dump: Frozen.of(dump),

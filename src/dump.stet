@@ -19,6 +19,20 @@ pub data EventType { name: Name, severity: Severity }
 
 pub data Dump { events: List<EventType>, ring: Ring } where events.size == ring.tallies.size
 
+// Returns false if the device lost an entry that it had room for, or one more severe than an entry
+// that it kept. That's a bug in the device, and a replay of such a dump can't be exact.
+pub fn Dump.follows_drop_rule(self) -> Bool {
+  lowest_kept = @ring.entries.map(entry => entry.rank()).min() else 0
+  is_full = @ring.entries.size == @ring.capacity
+  for event, tally in @ring.tallies {
+    if tally.lost > 0 and (not is_full or Int(@events[event].severity) > lowest_kept) {
+      return false
+    }
+  }
+
+  true
+}
+
 pub type Problem =
   | not_a_dump
   | unknown_version(Int)

@@ -1,4 +1,5 @@
 import codec
+import ./fixtures
 
 // A ring of three slots, written out by hand. Its entries start in the last slot and wrap around.
 fn body() -> List<u8> {
@@ -91,4 +92,15 @@ test "a dump reads back as it was written" (
 
   dump = Dump { events, ring: written }
   expect decode(dump.encode(oldest % written.capacity)) == dump
+}
+
+test "a ring that works is never accused of breaking the drop rule" (
+  spare: u8,
+  writes: List<fixtures.Event>,
+) {
+  expect fixtures.dump_after(1 + spare % 6, writes.map(event => (1, event))).follows_drop_rule()
+}
+
+test "a loss with room to spare breaks the drop rule" {
+  expect not decode(sealed(body())).follows_drop_rule()
 }

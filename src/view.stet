@@ -7,6 +7,13 @@ import ./tables
 // This runs again after every key, so change the state only inside a handler.
 pub fn show(edit app: App) {
   heading(app)
+  if not app.follows_drop_rule {
+    ui.text(
+      "This device lost entries that it should have kept, so a replay isn't exact.",
+      style: Style { color: :yellow },
+    )
+  }
+
   if app.is_replaying() { replay_banner(app) }
   ui.separator()
   match app.page {

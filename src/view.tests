@@ -1,6 +1,8 @@
 // A Session runs the view with no terminal.
+import ./counter { Counter }
 import ./dump { Dump }
 import ./fixtures { dump_after, small_dump }
+import ./ring { Ring }
 
 const up = "\x1b[A"
 const left = "\x1b[D"
@@ -212,4 +214,13 @@ test "the keys' hints fit in 80 columns, and show the step" {
     "Tab page / filter r replay - halve ring + double Esc back q quit",
     "↑↓ row ←→ by 10m s change step t go to time",
   ]
+}
+
+test "a device that lost a fault but kept a tick is shown, with a warning" {
+  good = small_dump()
+  var counters = good.ring.tallies.map(tally => tally.written)
+  counters[Int(fixtures.Event.watchdog)] = Counter.new(1)
+  screen = screen_after(["\t"], Dump { ..good, ring: Ring.restore(6, good.ring.entries, counters) })
+  expect screen[1] == "This device lost entries that it should have kept, so a replay isn't exact."
+  expect screen.has("watchdog fault 1 0 1 0")
 }
