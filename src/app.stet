@@ -1,5 +1,6 @@
 // What the viewer is showing, and what the user can do to it. It knows nothing about the screen.
 import ./clock
+import ./counter { Counter }
 import ./dump { Dump }
 import ./entry { Entry }
 import ./ring { Ring }
@@ -43,6 +44,10 @@ pub type App {
   pub readonly totals: Totals = Totals {},
   pub selected_event: Size = 0,
 
+  // What the summary's columns need room for.
+  pub readonly longest_name: Size,
+  pub readonly most_written: Counter,
+
   // The open prompt, what's been typed at it, and why that was refused.
   pub readonly prompt: Prompt? = none,
   pub readonly typed: Text = "",
@@ -54,6 +59,8 @@ pub fn App.new(file_name: Str, take dump: Dump) -> App {
   var app = App {
     file_name,
     follows_drop_rule: dump.follows_drop_rule(),
+    longest_name: dump.events.map(event => event.name.size).max() else 0,
+    most_written: dump.ring.tallies.max_by(tally => tally.written.total())?.written else Counter {},
     anchor: dump.ring.entries.last(),
     ring: Frozen.of(dump.ring),
     dump: Frozen.of(dump),

@@ -14,18 +14,15 @@ const entry_columns = [
   ui.TableColumn { title: "Value", width: :fixed(10), align: :right },
 ]
 
-const summary_columns = [
-  ui.TableColumn { title: "Event" },
-  ui.TableColumn { title: "Severity", width: :fixed(8) },
-  ui.TableColumn { title: "   Written", width: :fit, align: :right },
-  ui.TableColumn { title: "  Retained", width: :fit, align: :right },
-  ui.TableColumn { title: "      Lost", width: :fit, align: :right },
-  ui.TableColumn { title: "  Wraps", width: :fit, align: :right },
-]
-
-// A replay adds how many more of each event were lost than on the device.
-const replay_columns =
-  summary_columns[..] + [ui.TableColumn { title: "  More lost", width: :fit, align: :right }]
+table SummaryColumn | title: Str  | align: ui.Align {
+  event             | "Event"     | :left
+  severity          | "Severity"  | :left
+  written           | "Written"   | :right
+  retained          | "Retained"  | :right
+  lost              | "Lost"      | :right
+  wraps             | "Wraps"     | :right
+  more_lost         | "More lost" | :right  // In a replay, than on the device.
+}
 
 table style_of(severity: Severity) -> Style {
   :debug   => Style { dim: true }
@@ -66,28 +63,62 @@ pub fn summary(edit app: App) {
   if count == 0 { return notice("No event type matches the filter.") }
 
   query = fuzzy.query(app.filter)
-  columns = if app.is_replaying() { replay_columns[..] } else { summary_columns[..] }
-  app.selected_event = ui.table_list(
-    "summary",
-    columns,
-    count,
-    app.selected_event,
-    takes_focus: false,
-    (row, column) => {
-      event = app.events.value[row]
-      (event_type, tally) = (app.dump.events[event], app.ring.tallies[event])
-      style = style_of(event_type.severity)
-      match column {
-        0 => name_cell(event_type.name, query, style)
-        1 => ui.label(event_type.severity.name, style: style)
-        2 => number_cell(tally.written.total())
-        3 => number_cell(tally.retained())
-        4 => number_cell(tally.lost)
-        5 => number_cell(tally.written.wraps)
-        else => number_cell(tally.lost - app.dump.ring.tallies[event].lost)
-      }
-    },
-  )
+  ui.with_size((width, _) => {
+    columns = columns_that_fit(app, width)
+    headings = columns.map(column => ui.TableColumn {
+      title: column.title,
+      width: if column is :event { :fill } else { :fixed(width_of(app, column)) },
+      align: column.align,
+    })
+
+    app.selected_event = ui.table_list(
+      "summary",
+      headings,
+      count,
+      app.selected_event,
+      takes_focus: false,
+      (row, column) => summary_cell(app, app.events.value[row], columns[column], query),
+    )
+  })
+}
+
+// Gives up the columns that matter least, so that names and counts aren't cut short.
+fn columns_that_fit(app: App, width: Size) -> List<SummaryColumn> {
+  var columns = SummaryColumn.all.filter(column => column != :more_lost or app.is_replaying())
+  for spare in [SummaryColumn.wraps, :severity] {
+    // Each column is followed by a space or by the scrollbar.
+    if columns.sum(column => width_of(app, column) + 1) > width {
+      columns.retain(column => column != spare)
+    }
+  }
+
+  columns
+}
+
+fn width_of(app: App, column: SummaryColumn) -> Size {
+  widest = match column {
+    :event => app.longest_name
+    :severity => 0
+    :written | :lost => app.most_written.total().with_commas().size
+    :retained | :more_lost => app.dump.ring.entries.size.with_commas().size
+    :wraps => Int(app.most_written.wraps).with_commas().size
+  }
+
+  max(widest, column.title.size) + if column.align is :right { 1 } else { 0 }
+}
+
+fn summary_cell(app: App, event: Size, column: SummaryColumn, query: fuzzy.Query) {
+  (event_type, tally) = (app.dump.events[event], app.ring.tallies[event])
+  style = style_of(event_type.severity)
+  match column {
+    :event => name_cell(event_type.name, query, style)
+    :severity => ui.label(event_type.severity.name, style: style)
+    :written => number_cell(tally.written.total())
+    :retained => number_cell(tally.retained())
+    :lost => number_cell(tally.lost)
+    :wraps => number_cell(tally.written.wraps)
+    :more_lost => number_cell(tally.lost - app.dump.ring.tallies[event].lost)
+  }
 }
 
 // Underlines the letters that the filter matched.

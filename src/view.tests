@@ -224,3 +224,15 @@ test "a device that lost a fault but kept a tick is shown, with a warning" {
   expect screen[1] == "This device lost entries that it should have kept, so a replay isn't exact."
   expect screen.has("watchdog fault 1 0 1 0")
 }
+
+test "the summary gives up other columns before it cuts a name or a count" {
+  good = small_dump()
+  var counters = good.ring.tallies.map(tally => tally.written)
+  counters[Int(fixtures.Event.tick)] = Counter.new(counter.max_total)
+  busy = Dump { ..good, ring: Ring.restore(6, good.ring.entries, counters) }
+  expect screen_after(["\t", "-"], busy).has("tick 281,474,976,710,655 0 281,474,976,710,655 1")
+
+  var wordy = small_dump()
+  wordy.events[0].name = "t".repeat(32)
+  expect screen_after(["\t", "-"], wordy).has("{"t".repeat(32)} debug 3 0 3 1")
+}
