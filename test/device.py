@@ -1,0 +1,136 @@
+#!/usr/bin/env python3
+"""Writes dumps from README.md's layout alone, and reads them back on the built viewer's screen.
+
+SLOTS sets the size of the large dump.
+"""
+import collections
+import fcntl
+import os
+import pty
+import random
+import re
+import select
+import struct
+import subprocess
+import termios
+import time
+import zlib
+
+PROGRAM = os.environ["PROGRAM"]
+SEVERITIES = ["debug", "info", "warning", "fault"]
+
+
+def save_dump(path, events, capacity, slots, oldest_slot):
+    """`events` has a name, a severity and a count of writes for each. `slots` is in write order."""
+    out = bytearray(b"ERNG")
+    out += struct.pack("<HHIII", 1, len(events), capacity, len(slots) // 12, oldest_slot)
+    for name, severity, written in events:
+        out += struct.pack("<32sHHI", name.encode(), severity, written & 0xFFFF, written >> 16)
+    slots = slots.ljust(capacity * 12, b"\xff")
+    split = (capacity - oldest_slot) * 12
+    out += slots[split:] + slots[:split]
+    with open(path, "wb") as file:
+        file.write(out + struct.pack("<I", zlib.crc32(out)))
+
+
+def slot(ms, event, value):
+    return ms.to_bytes(6, "little") + struct.pack("<HI", event, value)
+
+
+class Viewer:
+    def __init__(self, path):
+        self.keyboard, terminal = pty.openpty()
+        fcntl.ioctl(terminal, termios.TIOCSWINSZ, struct.pack("4H", 24, 80, 0, 0))
+        self.process = subprocess.Popen([PROGRAM, path], stdin=terminal, stdout=terminal)
+        os.close(terminal)
+        self.wait_for("slots used")
+
+    def press(self, keys, *texts):
+        # Only changes are drawn, so Ctrl-L asks for the whole screen.
+        os.write(self.keyboard, keys.encode() + b"\x0c")
+        self.wait_for(*texts)
+
+    def wait_for(self, *texts):
+        output, words, start = b"", "", time.monotonic()
+        while not all(f" {text} " in words for text in texts):
+            if not select.select([self.keyboard], [], [], 60)[0]:
+                self.process.kill()
+                raise AssertionError(f"expected {texts}, but saw {words}")
+            output += os.read(self.keyboard, 65536)
+            plain = re.sub(r"\x1b\[[0-9;?]*[A-Za-z]|┃", " ", output.decode(errors="replace"))
+            words = f" {' '.join(plain.split())} "
+        print(f"{time.monotonic() - start:6.2f} s  {texts[0]}")
+
+    def quit(self):
+        os.write(self.keyboard, b"q")
+        try:
+            while os.read(self.keyboard, 65536):
+                pass
+        except OSError:
+            pass  # This is how a read says that the program has closed the terminal.
+        assert self.process.wait() == 0
+
+
+def check_against_a_plain_device():
+    names = ["tick", "radio_tx", "battery_low", "brownout"]  # One for each severity.
+    writes = random.Random(1).choices(range(4), weights=[20000, 30, 3, 1], k=140_000)
+    written = collections.Counter(writes)
+
+    def kept_by(capacity):
+        ring = []
+        for event in writes:
+            ring.append(event)
+            if len(ring) > capacity:
+                ring.remove(min(ring))
+        return ring
+
+    def summary(ring):
+        return [
+            f"{name} {SEVERITIES[event]} {written[event]:,} {ring.count(event):,} "
+            f"{written[event] - ring.count(event):,} {written[event] >> 16}"
+            for event, name in enumerate(names)
+        ]
+
+    ring = kept_by(100)
+    events = [(name, event, written[event]) for event, name in enumerate(names)]
+    slots = b"".join(slot(at * 1000, event, at) for at, event in enumerate(ring))
+    save_dump("small.ring", events, 100, slots, 37)
+
+    viewer = Viewer("small.ring")
+    viewer.press("", f"0d 00:01:39.000 {SEVERITIES[ring[99]]} {names[ring[99]]} 99")
+    viewer.press("\t", *summary(ring))
+    viewer.press("r12\r", *summary(kept_by(12)))
+    viewer.quit()
+
+
+def check_a_large_dump():
+    count, types, most = int(os.environ.get("SLOTS", 1_000_000)), 65_535, 2**48 - 1
+    events = [(f"event_{event}", 0, most) for event in range(types - 1)]
+    slots = b"".join(slot(at * 1000, at % (types - 1), 0) for at in range(count - 1))
+    slots += slot(2**48 - 1, types - 1, 2**32 - 1)
+    save_dump("large.ring", events + [("brownout", 3, 1)], count, slots, count - 1)
+
+    def totals(retained):
+        written = most * (types - 1) + 1
+        return f"{written:,} written = {retained:,} retained + {written - retained:,} lost"
+
+    viewer = Viewer("large.ring")
+    viewer.press("", totals(count), "3257812d 05:31:50.655 fault brownout 4294967295")
+    viewer.press("t1d\r", "1d 00:00:00.000 debug event_20866 0")
+    viewer.press("r1000\r", totals(1000))
+    viewer.press("\t", f"event_0 {most:,} 0 {most:,}")
+    viewer.press("/brwn\r", "1 written = 1 retained + 0 lost")
+    viewer.quit()
+
+
+def check_the_sample():
+    with open("sample.ring", "wb") as file:
+        subprocess.run([PROGRAM, "--sample"], stdout=file, check=True)
+    viewer = Viewer("sample.ring")
+    viewer.press("/brwn\r", "11 written = 11 retained + 0 lost")
+    viewer.quit()
+
+
+check_against_a_plain_device()
+check_a_large_dump()
+check_the_sample()
