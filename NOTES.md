@@ -1,7 +1,8 @@
 # Notes
 
 ## Open questions
-- **What is the device's format?** SPEC.md doesn't give one, so this project defines its own.
+- **What is the device's format?** SPEC.md doesn't give one, so README.md defines one. A real
+  device's would replace the reader in src/dump.stet.
 - **How does the device record a wrap?** A 16-bit counter alone can't tell 5 writes from 65,541, so
   no viewer could be exact. We assume that each counter carries into a 32-bit count of its wraps.
 - **Is the entry being written "present" when the ring must drop one?** We say yes: a debug entry
@@ -16,3 +17,19 @@
 5. A replay shows what a smaller ring would really have kept of all the device's writes.
 6. A filter shows every entry whose name matches and no other, and changes no event's counts.
 7. A damaged dump is refused with a reason, and the viewer never changes a dump.
+
+## Other rules
+- A severity belongs to an event type, so all its entries have the same one.
+- A dump that holds more of an event than its counter says were written is refused as damaged.
+- A dump that shows that the device broke the drop rule still opens, under a warning.
+- A replay has from one slot up to the device's own number. A larger ring would need lost entries.
+- The viewer opens at the newest entry. When a filter or a replay hides the selected entry, the one
+  nearest in time is selected.
+- Entries are never sorted by time. If the clock went back, a step counts the jump as distance, and
+  going to a time picks the nearest entry, or the first written of several.
+- A time that's typed with no day is on the selected entry's day.
+- A filter ignores case unless it has a capital, and its words match in any order.
+- The summary lists the most severe events first, or under a filter, the best matches. If it's short
+  of room, it leaves out the column of wraps and then that of severities.
+- The exit code is 0 after q, 130 after Ctrl-C, 1 if the dump or the terminal can't be used, and 2
+  for a wrong command line. `--sample` refuses to write to a terminal.
