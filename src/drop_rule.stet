@@ -50,9 +50,11 @@ pub proof fn lost_writes_dont_matter(writes: [Entry], larger: Int, smaller: Int)
   claim after_writes([], after_writes([], writes, larger), smaller)
     == after_writes([], writes, smaller)
 
+  // Each of the three rings ends up as if it had taken all its writes first, and then made its
+  // drops.
   drops_can_wait(writes, larger)
-  drops_can_wait(writes, smaller)
-  drops_can_wait(trimmed(writes, larger), smaller)
+  drops_can_wait(writes, smaller)                   // The smaller ring, given every write.
+  drops_can_wait(trimmed(writes, larger), smaller)  // The same, given only what was kept.
   trim_twice(writes, larger, smaller)
 }
 
@@ -81,7 +83,6 @@ proof fn drops_can_wait(writes: [Entry], capacity: Int) {
     earlier = writes[..writes.size - 1]
     drops_can_wait(earlier, capacity)
     write_after_trim(earlier, newest, capacity)
-    prove earlier + [newest] == writes
   }
 }
 
@@ -94,9 +95,6 @@ proof fn write_after_trim(entries: [Entry], entry: Entry, capacity: Int) {
   if entries.size > capacity {
     write_after_trim(after_drop(entries), entry, capacity)
     drop_and_write_commute(entries, entry)
-    prove trimmed(entries + [entry], capacity) == trimmed(after_drop(entries + [entry]), capacity)
-    prove trimmed(entries + [entry], capacity)
-      == trimmed(after_drop(after_drop(entries + [entry])), capacity)
   }
 }
 
@@ -105,6 +103,5 @@ proof fn drop_and_write_commute(entries: [Entry], entry: Entry) {
   require not entries.is_empty()
   claim after_drop(after_drop(entries) + [entry]) == after_drop(after_drop(entries + [entry]))
 
-  drop_after_write(entries, entry)
   drop_after_write(after_drop(entries), entry)
 }

@@ -52,8 +52,6 @@ pub fn Ring.restore(capacity: Size, take entries: List<Entry>, counters: [Counte
   }
 
   for event, written in counters {
-    invariant every done in 0..event { retained[done] <= counters[done].total() }
-
     lost = Total.of(written.total() - retained[event]) else fail Undercounted { event }
     tallies.push(Tally { written, lost })
   }

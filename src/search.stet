@@ -18,12 +18,10 @@ pub fn entries_of(ring: Ring, events: [Size]) -> List<Entry> {
 
   var is_wanted = List.filled(ring.tallies.size, false)
   for at, event in events {
-    invariant is_wanted.size == ring.tallies.size
     invariant every other in 0..is_wanted.size { is_wanted[other] == events[..at].has(other) }
 
     is_wanted[event] = true
   }
 
-  proof filter_same(ring.entries, entry => is_wanted[entry.event], entry => events.has(entry.event))
   ring.entries.filter(entry => is_wanted[entry.event])
 }
