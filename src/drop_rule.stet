@@ -33,6 +33,11 @@ pub spec fn after_writes(entries: [Entry], writes: [Entry], capacity: Int) -> [E
   after_write(after_writes(entries, writes[..writes.size - 1], capacity), newest, capacity)
 }
 
+// A ring that holds `kept` is full, and has nothing less severe than this rank.
+pub spec fn may_have_lost(kept: [Entry], capacity: Int, rank: Int) -> Bool {
+  kept.size == capacity and every entry in kept { rank <= entry.rank() }
+}
+
 // A new entry is dropped only if it's less severe than all the others.
 pub proof fn drop_after_write(entries: [Entry], entry: Entry) {
   claim after_drop(entries + [entry])
@@ -58,6 +63,27 @@ pub proof fn lost_writes_dont_matter(writes: [Entry], larger: Int, smaller: Int)
   trim_twice(writes, larger, smaller)
 }
 
+// Nothing is lost while there's room, or while something less severe is kept.
+pub proof fn losses_are_least_severe(writes: [Entry], capacity: Int, event: Int, rank: Int) {
+  require capacity >= 0, every entry in writes { entry.event != event or entry.rank() == rank }
+
+  spec kept = after_writes([], writes, capacity)
+  claim kept.count(entry => entry.event == event) == writes.count(entry => entry.event == event)
+    or may_have_lost(kept, capacity, rank)
+
+  drops_can_wait(writes, capacity)
+  trim_loses_least_severe(writes, capacity, event, rank)
+}
+
+// A ring keeps just `kept`, if all that was written before it may have been lost.
+pub proof fn least_severe_can_be_lost(lost: [Entry], kept: [Entry], capacity: Int) {
+  require kept.size <= capacity, every entry in lost { may_have_lost(kept, capacity, entry.rank()) }
+  claim after_writes([], lost + kept, capacity) == kept
+
+  drops_can_wait(lost + kept, capacity)
+  trim_to_kept(lost, kept, capacity)
+}
+
 // Drops entries until they fit.
 spec fn trimmed(entries: [Entry], capacity: Int) -> [Entry] {
   require capacity >= 0
@@ -73,6 +99,42 @@ proof fn trim_twice(entries: [Entry], larger: Int, smaller: Int) {
   claim trimmed(trimmed(entries, larger), smaller) == trimmed(entries, smaller)
 
   if entries.size > larger { trim_twice(after_drop(entries), larger, smaller) }
+}
+
+proof fn trim_loses_least_severe(entries: [Entry], capacity: Int, event: Int, rank: Int) {
+  require capacity >= 0, every entry in entries { entry.event != event or entry.rank() == rank }
+  decreases entries.size
+
+  spec kept = trimmed(entries, capacity)
+  claim kept.count(entry => entry.event == event) == entries.count(entry => entry.event == event)
+    or may_have_lost(kept, capacity, rank)
+
+  if entries.size > capacity {
+    trim_loses_least_severe(after_drop(entries), capacity, event, rank)
+    trim_keeps_rank(entries, capacity, entries[next_to_drop(entries)].rank())
+  }
+}
+
+proof fn trim_keeps_rank(entries: [Entry], capacity: Int, rank: Int) {
+  require capacity >= 0, every entry in entries { rank <= entry.rank() }
+  decreases entries.size
+  claim every entry in trimmed(entries, capacity) { rank <= entry.rank() }
+
+  if entries.size > capacity { trim_keeps_rank(after_drop(entries), capacity, rank) }
+}
+
+proof fn trim_to_kept(lost: [Entry], kept: [Entry], capacity: Int) {
+  require kept.size <= capacity, every entry in lost { may_have_lost(kept, capacity, entry.rank()) }
+  decreases lost.size
+  claim trimmed(lost + kept, capacity) == kept
+
+  if not lost.is_empty() {
+    at = next_to_drop(lost + kept)
+    prove may_have_lost(kept, capacity, lost[0].rank())
+    prove at < lost.size
+    prove after_drop(lost + kept) == lost.without(at) + kept
+    trim_to_kept(lost.without(at), kept, capacity)
+  }
 }
 
 proof fn drops_can_wait(writes: [Entry], capacity: Int) {

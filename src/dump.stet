@@ -2,6 +2,7 @@
 import crc
 import cursor { Cursor }
 import ./counter { Counter }
+import ./drop_rule { after_writes, may_have_lost }
 import ./entry { Entry, Severity }
 import ./ring { Ring }
 
@@ -17,11 +18,17 @@ pub type Name = Text where 1 <= it.size <= name_size and not it.has(0)
 
 pub data EventType { name: Name, severity: Severity }
 
-pub data Dump { events: List<EventType>, ring: Ring } where events.size == ring.tallies.size
+pub data Dump { events: List<EventType>, ring: Ring }
+  where events.size == ring.tallies.size and ring.capacity >= 1
 
 // Returns false if the device lost an entry that it had room for, or one more severe than an entry
 // that it kept. That's a bug in the device, and a replay of such a dump can't be exact.
 pub fn Dump.follows_drop_rule(self) -> Bool {
+  claim result == every event in 0..@events.size {
+    @ring.tallies[event].lost == 0
+      or may_have_lost(@ring.entries, @ring.capacity, Int(@events[event].severity))
+  }
+
   lowest_kept = @ring.entries.map(entry => entry.rank()).min() else 0
   is_full = @ring.entries.size == @ring.capacity
   for event, tally in @ring.tallies {
@@ -31,6 +38,47 @@ pub fn Dump.follows_drop_rule(self) -> Bool {
   }
 
   true
+}
+
+// A device that follows the drop rule is never accused of breaking it, whatever it wrote.
+pub proof fn working_device_isnt_accused(dump: Dump, writes: [Entry]) {
+  require dump.ring.entries == after_writes([], writes, dump.ring.capacity)
+  require every entry in writes {
+    entry.event < dump.events.size and entry.severity == dump.events[entry.event].severity
+  }
+
+  require every event in 0..dump.events.size {
+    dump.ring.tallies[event].written.total() == writes.count(entry => entry.event == event)
+  }
+
+  claim dump.follows_drop_rule()
+
+  prove every event in 0..dump.events.size {
+    dump.ring.tallies[event].lost == 0
+      or may_have_lost(dump.ring.entries, dump.ring.capacity, Int(dump.events[event].severity))
+  } by {
+    drop_rule.losses_are_least_severe(
+      writes,
+      dump.ring.capacity,
+      event,
+      Int(dump.events[event].severity),
+    )
+  }
+}
+
+// A dump with no warning is one that the drop rule could have left. It would have, if the lost
+// entries were written first.
+pub proof fn unaccused_dump_is_possible(dump: Dump, lost: [Entry]) {
+  require dump.follows_drop_rule()
+  require every entry in lost {
+    entry.event < dump.events.size
+      and entry.severity == dump.events[entry.event].severity
+      and dump.ring.tallies[entry.event].lost > 0
+  }
+
+  claim after_writes([], lost + dump.ring.entries, dump.ring.capacity) == dump.ring.entries
+
+  drop_rule.least_severe_can_be_lost(lost, dump.ring.entries, dump.ring.capacity)
 }
 
 pub type Problem =

@@ -104,3 +104,16 @@ test "a ring that works is never accused of breaking the drop rule" (
 test "a loss with room to spare breaks the drop rule" {
   expect not decode(sealed(body())).follows_drop_rule()
 }
+
+test "a full ring breaks the drop rule just when it lost something more severe than it kept" {
+  (kept, lost) = (each(Severity.all), each(Severity.all))
+  events = [
+    EventType { name: "kept", severity: kept },
+    EventType { name: "other", severity: :fault },
+    EventType { name: "lost", severity: lost },
+  ]
+  var entries: List<Entry> = [Entry { time: 0, event: 1, severity: :fault }]
+  entries.insert(each(0, 1), Entry { time: 0, event: 0, severity: kept })
+  dump = Dump { events, ring: Ring.restore(2, entries, List.filled(3, Counter.new(1))) }
+  expect dump.follows_drop_rule() == (Int(lost) <= Int(kept))
+}
