@@ -1,4 +1,5 @@
 // What the viewer is showing, and what the user can do to it. It knows nothing about the screen.
+import ./anchor { Anchor }
 import ./clock
 import ./counter { Counter }
 import ./dump { Dump }
@@ -36,8 +37,8 @@ pub type App {
   pub readonly rows: Frozen<List<Entry>>,
   pub readonly selected: Size = 0,
 
-  // The entry that the user last chose. The selection stays near it as the rows change.
-  anchor: Entry?,
+  // The entry that the user last chose, while a filter or a replay hides it.
+  hidden_choice: Anchor? = none,
 
   // The event types that match the filter, their totals, and the selected row.
   pub readonly events: Frozen<List<Size>>,
@@ -61,7 +62,6 @@ pub fn App.new(file_name: Str, take dump: Dump) -> App {
     follows_drop_rule: dump.follows_drop_rule(),
     longest_name: dump.events.map(event => event.name.size).max() else 0,
     most_written: dump.ring.tallies.max_by(tally => tally.written.total())?.written else Counter {},
-    anchor: dump.ring.entries.last(),
     ring: Frozen.of(dump.ring),
     dump: Frozen.of(dump),
     rows: Frozen.of([]),
@@ -69,14 +69,23 @@ pub fn App.new(file_name: Str, take dump: Dump) -> App {
   }
 
   app.refresh()
+  app.select(max(app.rows.value.size - 1, 0))
   app
+}
+
+// Returns the entry that the user last chose. The selection stays on it or near it.
+fn App.choice(self) -> Anchor? {
+  if @hidden_choice is not none or @rows.value.is_empty() { return @hidden_choice }
+  Anchor.new(@rows.value, @selected)
 }
 
 fn App.refresh(edit self) {
   events = search.matching_events(@dump.events, @filter)
   rows = search.entries_of(@ring.value, events)
-  if @anchor is some(anchor) {
-    @selected = rows.find_last_where(row => row == anchor) else timeline.nearest(rows, anchor.time)
+  if @choice() is some(choice) {
+    found = choice.find(rows)
+    @selected = found else timeline.nearest(rows, choice.entry.time)
+    @hidden_choice = if found is none { choice } else { none }
   }
 
   @totals = summary.totals(@ring.value, events)
@@ -85,7 +94,7 @@ fn App.refresh(edit self) {
 
 pub fn App.select(edit self, row: Size) {
   @selected = row
-  if @rows.value.get(row) is some(entry) { @anchor = entry }
+  if row < @rows.value.size { @hidden_choice = none }
 }
 
 pub fn App.step_later(edit self) {
