@@ -2,6 +2,7 @@
 import ./anchor { Anchor }
 import ./clock
 import ./counter { Counter }
+import ./drop_rule { after_writes }
 import ./dump { Dump }
 import ./entry { Entry }
 import ./ring { Ring }
@@ -35,14 +36,14 @@ pub type App {
 
   // The entries that match the filter, and the selected row.
   pub readonly rows: Frozen<List<Entry>>,
-  pub readonly selected: Size = 0,
+  pub readonly selected: Size,
 
   // The entry that the user last chose, while a filter or a replay hides it.
   hidden_choice: Anchor? = none,
 
   // The event types that match the filter, their totals, and the selected row.
   pub readonly events: Frozen<List<Size>>,
-  pub readonly totals: Totals = Totals {},
+  pub readonly totals: Totals,
   pub selected_event: Size = 0,
 
   // What the summary's columns need room for.
@@ -54,23 +55,57 @@ pub type App {
   pub readonly typed: Text = "",
   pub readonly complaint: Text = "",
 }
+  claim @follows_drop_rule == @dump.value.follows_drop_rule()
+  claim every method { @dump.value == old @dump.value }
+
+  // The ring is what its number of slots keeps of the dump, with the dump's counts of writes.
+  claim is_replay_of(@ring.value, @dump.ring)
+
+  // The rows and the totals are those of that ring and of the filter, and never of earlier ones.
+  claim @events.value == search.matching_events(@dump.events, @filter)
+  claim every event in @events.value { event < @ring.tallies.size }
+  claim @rows.value == @ring.entries.filter(entry => @events.value.has(entry.event))
+  claim @totals.written == @events.value.sum(event => @ring.tallies[event].written.total())
+  claim @totals.lost == @events.value.sum(event => @ring.tallies[event].lost)
+  claim @totals.lost + @totals.retained == @totals.written
+
+  claim @selected < max(@rows.value.size, 1)
+  claim if @hidden_choice is some(choice) {
+    choice.find(@rows.value) is none
+      and @selected == timeline.nearest(@rows.value, choice.entry.time)
+  }
+
+spec fn is_replay_of(ring: Ring, device: Ring) -> Bool {
+  1 <= ring.capacity <= device.capacity
+    and ring.entries == after_writes([], device.entries, ring.capacity)
+    and ring.tallies.size == device.tallies.size
+    and every event in 0..ring.tallies.size {
+      ring.tallies[event].written.total() == device.tallies[event].written.total()
+    }
+}
 
 // Starts at the newest entry.
 pub fn App.new(file_name: Str, take dump: Dump) -> App {
-  var app = App {
+  claim result.dump.value == old dump
+    and result.ring.value == (old dump).ring
+    and result.filter == ""
+  claim result.selected == max(result.rows.value.size - 1, 0)
+
+  events = search.matching_events(dump.events, "")
+  rows = search.entries_of(dump.ring, events)
+  proof drop_rule.nothing_lost_with_room(dump.ring.entries, dump.ring.capacity)
+  App {
     file_name,
     follows_drop_rule: dump.follows_drop_rule(),
     longest_name: dump.events.map(event => event.name.size).max() else 0,
     most_written: dump.ring.tallies.max_by(tally => tally.written.total())?.written else Counter {},
+    totals: summary.totals(dump.ring, events),
+    selected: max(rows.size - 1, 0),
     ring: Frozen.of(dump.ring),
     dump: Frozen.of(dump),
-    rows: Frozen.of([]),
-    events: Frozen.of([]),
+    rows: Frozen.of(rows),
+    events: Frozen.of(events),
   }
-
-  app.refresh()
-  app.select(max(app.rows.value.size - 1, 0))
-  app
 }
 
 // Returns the entry that the user last chose. The selection stays on it or near it.
@@ -79,22 +114,36 @@ fn App.choice(self) -> Anchor? {
   Anchor.new(@rows.value, @selected)
 }
 
-fn App.refresh(edit self) {
-  events = search.matching_events(@dump.events, @filter)
-  rows = search.entries_of(@ring.value, events)
+// Changes the ring and the filter, along with all that's worked out from them.
+fn App.show(edit self, take ring: Frozen<Ring>, filter: Str) {
+  proved require is_replay_of(ring.value, @dump.ring)
+  claim @ring.value == (old ring).value and @filter == filter
+
+  // If the chosen entry is among the new rows, it's the one selected.
+  claim if (old self).choice() is some(choice) {
+    @choice() == choice and every row in 0..@rows.value.size {
+      if choice.is_at(@rows.value, row) { @selected == row }
+    }
+  }
+
+  events = search.matching_events(@dump.events, filter)
+  rows = search.entries_of(ring.value, events)
   if @choice() is some(choice) {
     found = choice.find(rows)
     @selected = found else timeline.nearest(rows, choice.entry.time)
     @hidden_choice = if found is none { choice } else { none }
   }
 
-  @totals = summary.totals(@ring.value, events)
+  @totals = summary.totals(ring.value, events)
+  (@ring, @filter) = (ring, filter)
   (@rows, @events) = (Frozen.of(rows), Frozen.of(events))
 }
 
 pub fn App.select(edit self, row: Size) {
+  require row < max(@rows.value.size, 1)
+
   @selected = row
-  if row < @rows.value.size { @hidden_choice = none }
+  if not @rows.value.is_empty() { @hidden_choice = none }
 }
 
 pub fn App.step_later(edit self) {
@@ -110,16 +159,21 @@ pub fn App.turn_page(edit self) {
 }
 
 fn App.set_filter(edit self, filter: Str) {
-  (@filter, @selected_event) = (filter, 0)
-  @refresh()
+  // A filter changes no event's counts.
+  claim @filter == filter and @ring.value == old @ring.value
+
+  @selected_event = 0
+  @show(@ring, filter)
 }
 
 pub fn App.is_replaying(self) -> Bool { @ring.capacity < @dump.ring.capacity }
 
 // Always starts from the device's ring, so that growing a replay brings its entries back.
 fn App.replay(edit self, slots: Size) {
-  @ring = Frozen.of(@dump.ring.replay(slots))
-  @refresh()
+  proved require 1 <= slots <= @dump.ring.capacity
+  claim @ring.capacity == slots and @filter == old @filter
+
+  @show(Frozen.of(@dump.ring.replay(slots)), @filter)
 }
 
 pub fn App.halve_ring(edit self) { @replay(@ring.capacity.ceil_div(2)) }
@@ -138,6 +192,9 @@ pub fn App.open_prompt(edit self, prompt: Prompt) {
 
 // The filter follows each key, without waiting for Enter.
 pub fn App.set_typed(edit self, typed: Str) {
+  claim @filter == if old @prompt == :filter { typed } else { old @filter }
+  claim @ring.value == old @ring.value
+
   (@typed, @complaint) = (typed, "")
   if @prompt == :filter { @set_filter(typed) }
 }

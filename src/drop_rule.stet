@@ -63,6 +63,13 @@ pub proof fn lost_writes_dont_matter(writes: [Entry], larger: Int, smaller: Int)
   trim_twice(writes, larger, smaller)
 }
 
+pub proof fn nothing_lost_with_room(writes: [Entry], capacity: Int) {
+  require writes.size <= capacity
+  claim after_writes([], writes, capacity) == writes
+
+  drops_can_wait(writes, capacity)
+}
+
 // Nothing is lost while there's room, or while something less severe is kept.
 pub proof fn losses_are_least_severe(writes: [Entry], capacity: Int, event: Int, rank: Int) {
   require capacity >= 0, every entry in writes { entry.event != event or entry.rank() == rank }

@@ -6,6 +6,8 @@ import ./ring { Ring }
 
 // Returns the best match first, or with nothing typed, the most severe event type first.
 pub fn matching_events(types: [EventType], typed: Str) -> List<Size> {
+  claim every event in result { event < types.size }
+
   events = List.filled_by(types.size, event => Size(event))
   by_severity = events.sorted_by(event => -Int(types[event].severity))
   names = by_severity.map(event => "{types[event].name}")
