@@ -1,4 +1,6 @@
 // What the viewer is showing, and what the user can do to it. It knows nothing about the screen.
+part app_proof
+
 import ./anchor { Anchor }
 import ./clock
 import ./counter { Counter }
@@ -74,15 +76,6 @@ pub type App {
     choice.find(@rows.value) is none
       and @selected == timeline.nearest(@rows.value, choice.entry.time)
   }
-
-spec fn is_replay_of(ring: Ring, device: Ring) -> Bool {
-  1 <= ring.capacity <= device.capacity
-    and ring.entries == after_writes([], device.entries, ring.capacity)
-    and ring.tallies.size == device.tallies.size
-    and every event in 0..ring.tallies.size {
-      ring.tallies[event].written.total() == device.tallies[event].written.total()
-    }
-}
 
 // Starts at the newest entry.
 pub fn App.new(file_name: Str, take dump: Dump) -> App {
@@ -167,6 +160,14 @@ fn App.set_filter(edit self, filter: Str) {
 }
 
 pub fn App.is_replaying(self) -> Bool { @ring.capacity < @dump.ring.capacity }
+
+// Returns how many more entries the ring that's shown has lost than the device's own.
+pub fn App.more_lost(self) -> Int {
+  claim result == extra_losses(@ring.value, @dump.ring, @dump.events.size)
+
+  proof extra_losses_add_up(@ring.value, @dump.ring, @dump.events.size)
+  @dump.ring.entries.size - @ring.entries.size
+}
 
 // Always starts from the device's ring, so that growing a replay brings its entries back.
 fn App.replay(edit self, slots: Size) {

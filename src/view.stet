@@ -107,7 +107,7 @@ fn heading(app: App) {
 
 fn replay_banner(app: App) {
   device = app.dump.ring
-  extra = (device.entries.size - app.ring.entries.size).with_noun("more entry", "more entries")
+  extra = app.more_lost().with_noun("more entry", "more entries")
   ui.text(
     "Replay: a ring of {app.ring.capacity.with_commas()} would have lost {extra} than the device's {device.capacity.with_commas()}.",
     style: Style { color: :cyan, bold: true },

@@ -155,6 +155,21 @@ test "a replay shows what a smaller ring would have kept and lost" {
   ]
 }
 
+test "the banner counts entries and not slots, when the device's ring isn't full" {
+  roomy = dump_after(100, [(1, :tick), (2, :brownout), (3, :tick)])
+  (slots, lost) =
+    each((1, "2 more entries"), (2, "1 more entry"), (3, "0 more entries"), (99, "0 more entries"))
+  expect screen_after(["r{slots}\r"], roomy)[..2] == [
+    "Entries Summary pump.ring {min(slots, 3)} of {slots.with_noun("slot", "slots")} used",
+    "Replay: a ring of {slots} would have lost {lost} than the device's 100.",
+  ]
+}
+
+test "the banner counts every event type, whatever the filter" {
+  expect screen_after(["/brwn\r", "r3\r"])[1]
+    == "Replay: a ring of 3 would have lost 3 more entries than the device's 6."
+}
+
 test "halving stops at one slot, and doubling or Esc comes back to the device's ring" {
   expect screen_after(["-"]) == screen_after(["r3\r"])
   expect entries_after(["------"]) == ["0d 00:02:10.000 fault brownout 5"]

@@ -1,0 +1,37 @@
+// The terms that App's claims use, and why its count of further losses is right.
+part of app
+
+// `ring` holds what its number of slots keeps of the device's entries, and counts the same writes.
+spec fn is_replay_of(ring: Ring, device: Ring) -> Bool {
+  1 <= ring.capacity <= device.capacity
+    and ring.entries == after_writes([], device.entries, ring.capacity)
+    and ring.tallies.size == device.tallies.size
+    and every event in 0..ring.tallies.size {
+      ring.tallies[event].written.total() == device.tallies[event].written.total()
+    }
+}
+
+// Adds up the summary's "More lost" column, for the first `events` event types.
+spec fn extra_losses(ring: Ring, device: Ring, events: Int) -> Int {
+  require 0 <= events <= min(ring.tallies.size, device.tallies.size)
+
+  range_list(0, events).sum(event => ring.tallies[event].lost - device.tallies[event].lost)
+}
+
+proof fn extra_losses_add_up(ring: Ring, device: Ring, events: Int) {
+  require is_replay_of(ring, device), 0 <= events <= device.tallies.size
+  claim extra_losses(ring, device, events)
+    == device.entries.count(entry => entry.event < events)
+      - ring.entries.count(entry => entry.event < events)
+
+  if events > 0 {
+    extra_losses_add_up(ring, device, events - 1)
+    count_one_more(ring.entries, events - 1)
+    count_one_more(device.entries, events - 1)
+  }
+}
+
+proof fn count_one_more(entries: [Entry], event: Int) {
+  claim entries.count(entry => entry.event < event + 1)
+    == entries.count(entry => entry.event < event) + entries.count(entry => entry.event == event)
+}
