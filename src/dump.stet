@@ -1,9 +1,12 @@
 // A dump of the device's buffer, and its format, which README.md lays out.
+part dump_proof
+
 import crc
 import cursor { Cursor }
 import ./counter { Counter }
 import ./drop_rule { after_writes, may_have_lost }
 import ./entry { Entry, Severity }
+import ./layout
 import ./ring { Ring }
 
 const magic = "ERNG"
@@ -38,47 +41,6 @@ pub fn Dump.follows_drop_rule(self) -> Bool {
   }
 
   true
-}
-
-// A device that follows the drop rule is never accused of breaking it, whatever it wrote.
-pub proof fn working_device_isnt_accused(dump: Dump, writes: [Entry]) {
-  require dump.ring.entries == after_writes([], writes, dump.ring.capacity)
-  require every entry in writes {
-    entry.event < dump.events.size and entry.severity == dump.events[entry.event].severity
-  }
-
-  require every event in 0..dump.events.size {
-    dump.ring.tallies[event].written.total() == writes.count(entry => entry.event == event)
-  }
-
-  claim dump.follows_drop_rule()
-
-  prove every event in 0..dump.events.size {
-    dump.ring.tallies[event].lost == 0
-      or may_have_lost(dump.ring.entries, dump.ring.capacity, Int(dump.events[event].severity))
-  } by {
-    drop_rule.losses_are_least_severe(
-      writes,
-      dump.ring.capacity,
-      event,
-      Int(dump.events[event].severity),
-    )
-  }
-}
-
-// A dump with no warning is one that the drop rule could have left. It would have, if the lost
-// entries were written first.
-pub proof fn unaccused_dump_is_possible(dump: Dump, lost: [Entry]) {
-  require dump.follows_drop_rule()
-  require every entry in lost {
-    entry.event < dump.events.size
-      and entry.severity == dump.events[entry.event].severity
-      and dump.ring.tallies[entry.event].lost > 0
-  }
-
-  claim after_writes([], lost + dump.ring.entries, dump.ring.capacity) == dump.ring.entries
-
-  drop_rule.least_severe_can_be_lost(lost, dump.ring.entries, dump.ring.capacity)
 }
 
 pub type Problem =
@@ -120,6 +82,11 @@ fn Header.dump_size(self) -> Size {
 pub fn expected_size(start: [u8]) -> Size { read_header(start).dump_size() }
 
 pub fn decode(bytes: [u8]) -> Dump {
+  claim if succeeds { result.is_from(bytes) }
+  claim if succeeds {
+    every entry in result.ring.entries { entry.severity == result.events[entry.event].severity }
+  }
+
   header = read_header(bytes)
 
   // This comes before anything is allocated for the sizes that the header gives.
@@ -127,21 +94,31 @@ pub fn decode(bytes: [u8]) -> Dump {
   if bytes.size > header.dump_size() { fail Problem.extra_bytes }
   end = bytes.size - checksum_size
   if bytes.le32(end) != crc.crc32(0, bytes[..end]) { fail Problem.bad_checksum }
-  read_body(bytes[header_size..end], header) catch cursor.Error(_) { panic("its size was checked") }
+  read_body(bytes, header) catch cursor.Error(_) { panic("its size was checked") }
 }
 
-fn read_body(body: [u8], header: Header) -> Dump {
+fn read_body(bytes: [u8], header: Header) -> Dump {
+  proved require header.is_from(bytes) and bytes.size == header.dump_size()
+  claim if succeeds { result.is_from(bytes) }
+
   if header.used > header.capacity or header.oldest_slot >= header.capacity {
     fail Problem.bad_header
   }
 
-  var input = cursor.new(body), events = List<EventType>(), counters = List<Counter>()
+  var events = List<EventType>(), counters = List<Counter>()
   for event in 0..header.event_count {
-    events.push(read_event_type(edit input, event))
-    counters.push(Counter { low: input.le16(), wraps: input.le32() })
+    invariant events.size == event and counters.size == event
+    invariant every earlier in 0..event {
+      events[earlier].is_from(bytes, earlier)
+        and counters[earlier].total() == layout.written(bytes, earlier)
+    }
+
+    (event_type, counter) = read_event_type(bytes, event)
+    events.push(event_type)
+    counters.push(counter)
   }
 
-  entries = read_entries(input.rest, header, events)
+  entries = read_entries(bytes, header, events)
   restored = Ring.restore(header.capacity, entries, counters) catch e {
     fail Problem.undercounted(events[e.event].name)
   }
@@ -150,6 +127,8 @@ fn read_body(body: [u8], header: Header) -> Dump {
 }
 
 fn read_header(start: [u8]) -> Header {
+  claim if succeeds { result.is_from(start) }
+
   var input = cursor.new(start.strip_prefix(magic) else fail Problem.not_a_dump)
   {
     found = input.le16()
@@ -165,27 +144,60 @@ fn read_header(start: [u8]) -> Header {
   }
 }
 
-fn read_event_type(edit input: Cursor, event: Int) -> EventType {
+fn read_event_type(bytes: [u8], event: u16) -> (EventType, Counter) {
+  proved require layout.event_start(event + 1) <= bytes.size
+  claim if succeeds {
+    result.0.is_from(bytes, event) and result.1.total() == layout.written(bytes, event)
+  }
+
+  var input = cursor.new(bytes[header_size + Int(event) * event_type_size..])
   (padded, _) = input.bytes(name_size).cut(0)
   text = padded.utf8() else fail Problem.bad_name(event)
   name = Name.of(text) else fail Problem.bad_name(event)
   severity = Severity.all.get(input.le16()) else fail Problem.bad_severity(event)
-  EventType { name, severity }
+  (EventType { name, severity }, Counter { low: input.le16(), wraps: input.le32() })
 }
 
 // The entries run from the oldest one's slot to the end of the buffer, and on from its start.
-fn read_entries(slots: [u8], header: Header, events: [EventType]) -> List<Entry> {
+fn read_entries(bytes: [u8], header: Header, events: [EventType]) -> List<Entry> {
+  proved require header.is_from(bytes) and bytes.size == header.dump_size()
+  proved require header.used <= header.capacity and header.oldest_slot < header.capacity
+  proved require events.size == header.event_count,
+    every event, event_type in events { event_type.is_from(bytes, event) }
+  claim if succeeds {
+    result.size == header.used and every position, entry in result {
+      entry.event < events.size and layout.is_in_slot(entry, bytes, layout.slot_of(bytes, position))
+    }
+  }
+
   var entries = List<Entry>()
   for position in 0..Int(header.used) {
+    invariant entries.size == position
+    invariant every earlier, entry in entries {
+      entry.event < events.size and layout.is_in_slot(entry, bytes, layout.slot_of(bytes, earlier))
+    }
+
     slot = (header.oldest_slot + position) % header.capacity
-    var fields = cursor.new(slots[slot * slot_size..])
-    time = Int(fields.le32()) + (Int(fields.le16()) << 32)
-    event = fields.le16()
-    event_type = events.get(event) else fail Problem.unknown_event(slot)
-    entries.push(Entry { time, event, severity: event_type.severity, value: fields.le32() })
+    prove slot == layout.slot_of(bytes, position)
+    entries.push(read_entry(bytes, slot, events))
   }
 
   entries
+}
+
+fn read_entry(bytes: [u8], slot: Size, events: [EventType]) -> Entry {
+  proved require layout.slot_start(bytes, slot + 1) <= bytes.size
+  proved require events.size == layout.event_count(bytes),
+    every event, event_type in events { event_type.is_from(bytes, event) }
+  claim if succeeds {
+    result.event < events.size and layout.is_in_slot(result, bytes, slot)
+  }
+
+  var fields = cursor.new(bytes[header_size + events.size * event_type_size + slot * slot_size..])
+  time = Int(fields.le32()) + (Int(fields.le16()) << 32)
+  event = fields.le16()
+  event_type = events.get(event) else fail Problem.unknown_event(slot)
+  Entry { time, event, severity: event_type.severity, value: fields.le32() }
 }
 
 // Lays a dump out as the device would, with its oldest entry in the given slot.

@@ -1,0 +1,52 @@
+// What a dump's bytes mean, as README.md lays them out, in the terms that claims use. Nothing here
+// is compiled. It has its own sizes and offsets, so that a slip in the reader's can't change them.
+import ./entry { Entry }
+
+spec fn byte_at(bytes: [u8], at: Int) -> Int { bytes.get(at) else 0 }
+
+spec fn u16_at(bytes: [u8], at: Int) -> Int { byte_at(bytes, at) + 256 * byte_at(bytes, at + 1) }
+
+spec fn u32_at(bytes: [u8], at: Int) -> Int { u16_at(bytes, at) + 65_536 * u16_at(bytes, at + 2) }
+
+pub spec fn event_count(bytes: [u8]) -> Int { u16_at(bytes, 6) }
+
+pub spec fn slot_count(bytes: [u8]) -> Int { u32_at(bytes, 8) }
+
+pub spec fn used(bytes: [u8]) -> Int { u32_at(bytes, 12) }
+
+pub spec fn oldest_slot(bytes: [u8]) -> Int { u32_at(bytes, 16) }
+
+pub spec fn event_start(event: Int) -> Int { 20 + 40 * event }
+
+pub spec fn name(bytes: [u8], event: Int) -> [u8] {
+  start = event_start(event)
+  if 0 <= start <= bytes.size - 32 { bytes[start..start + 32].cut(0).0 } else { [] }
+}
+
+pub spec fn severity(bytes: [u8], event: Int) -> Int { u16_at(bytes, event_start(event) + 32) }
+
+// The write counter, and 65,536 more for each time that it has wrapped.
+pub spec fn written(bytes: [u8], event: Int) -> Int {
+  u16_at(bytes, event_start(event) + 34) + 65_536 * u32_at(bytes, event_start(event) + 36)
+}
+
+pub spec fn slot_start(bytes: [u8], slot: Int) -> Int {
+  event_start(event_count(bytes)) + 12 * slot
+}
+
+// The slot of the entry at this position in write order, where the oldest is at 0.
+pub spec fn slot_of(bytes: [u8], position: Int) -> Int {
+  slot = oldest_slot(bytes) + position
+  if slot < slot_count(bytes) { slot } else { slot - slot_count(bytes) }
+}
+
+pub spec fn event_in(bytes: [u8], slot: Int) -> Int { u16_at(bytes, slot_start(bytes, slot) + 6) }
+
+// The entry is what the slot holds, with its event type's severity.
+pub spec fn is_in_slot(entry: Entry, bytes: [u8], slot: Int) -> Bool {
+  start = slot_start(bytes, slot)
+  entry.time == u32_at(bytes, start) + (1 << 32) * u16_at(bytes, start + 4)
+    and entry.event == event_in(bytes, slot)
+    and entry.value == u32_at(bytes, start + 8)
+    and Int(entry.severity) == severity(bytes, entry.event)
+}
