@@ -79,9 +79,17 @@ fn Header.dump_size(self) -> Size {
 }
 
 // Returns the size of the dump that starts with these bytes, from its header alone.
-pub fn expected_size(start: [u8]) -> Size { read_header(start).dump_size() }
+pub fn expected_size(start: [u8]) -> Size {
+  claim never panics
+  claim succeeds == layout.has_header(start)
+  claim if succeeds { result == layout.size(start) }
+
+  read_header(start).dump_size()
+}
 
 pub fn decode(bytes: [u8]) -> Dump {
+  claim never panics
+  claim succeeds == layout.is_sound(bytes)
   claim if succeeds { result.is_from(bytes) }
   claim if succeeds {
     every entry in result.ring.entries { entry.severity == result.events[entry.event].severity }
@@ -99,6 +107,8 @@ pub fn decode(bytes: [u8]) -> Dump {
 
 fn read_body(bytes: [u8], header: Header) -> Dump {
   proved require header.is_from(bytes) and bytes.size == header.dump_size()
+  claim succeeds == layout.has_sound_body(bytes)
+  claim never fails cursor.Error
   claim if succeeds { result.is_from(bytes) }
 
   if header.used > header.capacity or header.oldest_slot >= header.capacity {
@@ -108,6 +118,7 @@ fn read_body(bytes: [u8], header: Header) -> Dump {
   var events = List<EventType>(), counters = List<Counter>()
   for event in 0..header.event_count {
     invariant events.size == event and counters.size == event
+    invariant every earlier in 0..event { layout.is_sound_event_type(bytes, earlier) }
     invariant every earlier in 0..event {
       events[earlier].is_from(bytes, earlier)
         and counters[earlier].total() == layout.written(bytes, earlier)
@@ -119,6 +130,12 @@ fn read_body(bytes: [u8], header: Header) -> Dump {
   }
 
   entries = read_entries(bytes, header, events)
+  prove every event in 0..events.size {
+    entries.count(entry => entry.event == event) == layout.retained(bytes, event)
+  } by {
+    counts_agree(entries, bytes, event)
+  }
+
   restored = Ring.restore(header.capacity, entries, counters) catch e {
     fail Problem.undercounted(events[e.event].name)
   }
@@ -127,6 +144,7 @@ fn read_body(bytes: [u8], header: Header) -> Dump {
 }
 
 fn read_header(start: [u8]) -> Header {
+  claim succeeds == layout.has_header(start)
   claim if succeeds { result.is_from(start) }
 
   var input = cursor.new(start.strip_prefix(magic) else fail Problem.not_a_dump)
@@ -146,6 +164,8 @@ fn read_header(start: [u8]) -> Header {
 
 fn read_event_type(bytes: [u8], event: u16) -> (EventType, Counter) {
   proved require layout.event_start(event + 1) <= bytes.size
+  claim succeeds == layout.is_sound_event_type(bytes, event)
+  claim never fails cursor.Error
   claim if succeeds {
     result.0.is_from(bytes, event) and result.1.total() == layout.written(bytes, event)
   }
@@ -164,6 +184,8 @@ fn read_entries(bytes: [u8], header: Header, events: [EventType]) -> List<Entry>
   proved require header.used <= header.capacity and header.oldest_slot < header.capacity
   proved require events.size == header.event_count,
     every event, event_type in events { event_type.is_from(bytes, event) }
+  claim succeeds == layout.has_known_events(bytes)
+  claim never fails cursor.Error
   claim if succeeds {
     result.size == header.used and every position, entry in result {
       entry.event < events.size and layout.is_in_slot(entry, bytes, layout.slot_of(bytes, position))
@@ -173,6 +195,10 @@ fn read_entries(bytes: [u8], header: Header, events: [EventType]) -> List<Entry>
   var entries = List<Entry>()
   for position in 0..Int(header.used) {
     invariant entries.size == position
+    invariant every earlier in 0..position {
+      layout.event_in(bytes, layout.slot_of(bytes, earlier)) < events.size
+    }
+
     invariant every earlier, entry in entries {
       entry.event < events.size and layout.is_in_slot(entry, bytes, layout.slot_of(bytes, earlier))
     }

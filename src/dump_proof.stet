@@ -27,6 +27,17 @@ pub spec fn Dump.is_from(self, bytes: [u8]) -> Bool {
     })
 }
 
+proof fn counts_agree(entries: [Entry], bytes: [u8], event: Int) {
+  require every position, entry in entries {
+    entry.event == layout.event_in(bytes, layout.slot_of(bytes, position))
+  }
+
+  claim entries.count(entry => entry.event == event) == range_list(0, entries.size)
+    .count(position => layout.event_in(bytes, layout.slot_of(bytes, position)) == event)
+
+  if not entries.is_empty() { counts_agree(entries[..entries.size - 1], bytes, event) }
+}
+
 // A device that follows the drop rule is never accused of breaking it, whatever it wrote.
 pub proof fn working_device_isnt_accused(dump: Dump, writes: [Entry]) {
   require dump.ring.entries == after_writes([], writes, dump.ring.capacity)

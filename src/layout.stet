@@ -1,5 +1,6 @@
 // What a dump's bytes mean, as README.md lays them out, in the terms that claims use. Nothing here
 // is compiled. It has its own sizes and offsets, so that a slip in the reader's can't change them.
+import crc
 import ./entry { Entry }
 
 spec fn byte_at(bytes: [u8], at: Int) -> Int { bytes.get(at) else 0 }
@@ -34,6 +35,9 @@ pub spec fn slot_start(bytes: [u8], slot: Int) -> Int {
   event_start(event_count(bytes)) + 12 * slot
 }
 
+// The size that the header gives, with the checksum.
+pub spec fn size(bytes: [u8]) -> Int { slot_start(bytes, slot_count(bytes)) + 4 }
+
 // The slot of the entry at this position in write order, where the oldest is at 0.
 pub spec fn slot_of(bytes: [u8], position: Int) -> Int {
   slot = oldest_slot(bytes) + position
@@ -49,4 +53,38 @@ pub spec fn is_in_slot(entry: Entry, bytes: [u8], slot: Int) -> Bool {
     and entry.event == event_in(bytes, slot)
     and entry.value == u32_at(bytes, start + 8)
     and Int(entry.severity) == severity(bytes, entry.event)
+}
+
+// A dump is whole and undamaged, and makes sense.
+pub spec fn is_sound(bytes: [u8]) -> Bool {
+  has_header(bytes)
+    and bytes.size == size(bytes)
+    and u32_at(bytes, bytes.size - 4) == crc.crc32_of(0, bytes[..bytes.size - 4])
+    and has_sound_body(bytes)
+}
+
+pub spec fn has_header(bytes: [u8]) -> Bool {
+  bytes.size >= 20 and bytes[..4] == "ERNG".bytes and u16_at(bytes, 4) == 1
+}
+
+pub spec fn has_sound_body(bytes: [u8]) -> Bool {
+  used(bytes) <= slot_count(bytes)
+    and oldest_slot(bytes) < slot_count(bytes)
+    and (every event in 0..event_count(bytes) { is_sound_event_type(bytes, event) })
+    and has_known_events(bytes)
+    and (every event in 0..event_count(bytes) { retained(bytes, event) <= written(bytes, event) })
+}
+
+pub spec fn is_sound_event_type(bytes: [u8], event: Int) -> Bool {
+  not name(bytes, event).is_empty() and is_utf8(name(bytes, event)) and severity(bytes, event) <= 3
+}
+
+pub spec fn has_known_events(bytes: [u8]) -> Bool {
+  every position in 0..used(bytes) {
+    event_in(bytes, slot_of(bytes, position)) < event_count(bytes)
+  }
+}
+
+pub spec fn retained(bytes: [u8], event: Int) -> Int {
+  range_list(0, used(bytes)).count(position => event_in(bytes, slot_of(bytes, position)) == event)
 }
