@@ -16,9 +16,21 @@ pub fn Step.next(self) -> Step { Step.all[(Int(self) + 1) % Step.all.size] }
 
 fn is_a_step_away(a: Entry, b: Entry, step: Step) -> Bool { (a.time - b.time).abs() >= step.ms }
 
+spec fn gap(rows: [Entry], a: Int, b: Int) -> Int {
+  require 0 <= a < rows.size, 0 <= b < rows.size
+
+  max(rows[a].time, rows[b].time) - min(rows[a].time, rows[b].time)
+}
+
 // Returns the next row that's at least a step away in time, or else the last row.
 pub fn later(rows: [Entry], from: Size, step: Step) -> Size {
   require from < rows.size
+  claim from <= result < rows.size
+  claim result == rows.size - 1 or gap(rows, from, result) >= step.ms
+  claim every skipped in from..result { gap(rows, from, skipped) < step.ms }
+
+  // The key never gets stuck, even where the clock stood still or went back.
+  claim result > from or from == rows.size - 1
 
   ahead =
     rows[from..].find_where(row => is_a_step_away(row, rows[from], step)) else return rows.size - 1
@@ -28,6 +40,9 @@ pub fn later(rows: [Entry], from: Size, step: Step) -> Size {
 // Returns the previous row that's at least a step away in time, or else the first row.
 pub fn earlier(rows: [Entry], from: Size, step: Step) -> Size {
   require from < rows.size
+  claim result < from or result == 0
+  claim result == 0 or gap(rows, from, result) >= step.ms
+  claim every skipped in result + 1..from { gap(rows, from, skipped) < step.ms }
 
   rows[..from].find_last_where(row => is_a_step_away(row, rows[from], step)) else 0
 }
@@ -36,6 +51,7 @@ pub fn earlier(rows: [Entry], from: Size, step: Step) -> Size {
 pub fn nearest(rows: [Entry], time: Time) -> Size {
   claim result < rows.size or result == 0
   claim every row in rows { (rows[result].time - time).abs() <= (row.time - time).abs() }
+  claim every row in rows[..result] { (rows[result].time - time).abs() < (row.time - time).abs() }
 
   rows.find_min_by(row => (row.time - time).abs()) else 0
 }

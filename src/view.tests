@@ -130,6 +130,29 @@ test "t goes to the entry that's nearest to a time" {
   expect selection_after(["/brwn\r", "t9d\r"]) == "0d 00:02:10.000 fault brownout 5"
 }
 
+test "a time with no day is on the selected entry's day" {
+  days = dump_after(6, [(60, :tick), (7200, :tick), (86_460, :tick), (93_600, :tick)])
+  expect selection_after(["t0:01\r"], days) == "1d 00:01:00.000 debug tick 2"
+  expect selection_after([home, "t2:00\r"], days) == "0d 02:00:00.000 debug tick 1"
+}
+
+test "each step moves as far as its title says" {
+  writes = [0, 1, 9, 10, 59, 60, 599, 600, 3599, 3600, 86_399, 86_400, 86_401].map(
+    seconds => (seconds, fixtures.Event.tick)
+  )
+  (presses, title, time) = each(
+    (0, "1m", "0d 00:01:00"),
+    (1, "10m", "0d 00:10:00"),
+    (2, "1h", "0d 01:00:00"),
+    (3, "1d", "1d 00:00:00"),
+    (4, "1s", "0d 00:00:01"),
+    (5, "10s", "0d 00:00:10"),
+  )
+  keys = "{home}{"s".repeat(presses)}{right}"
+  expect selection_after([keys], dump_after(20, writes)).starts_with(time)
+  expect screen_after([keys]).last_items(1)[0].contains("by {title} ")
+}
+
 test "a time that's refused stays at the prompt, and Esc gives up" {
   expect screen_after(["tnoon\r"]).last_items(2)
     == ["Go to: noon", "Type a time such as 2d 03:15:20."]
