@@ -77,6 +77,9 @@ fn write_sample() -> u8 {
 }
 
 fn main() -> u8 {
+  // The viewer never changes a dump, or any other file.
+  claim never uses files except [files.read]
+
   options = cli.read<Options>("ringview") catch e { return cli.report(e) }
   if options.file is some(file) { browse(file) } else { write_sample() }
 }

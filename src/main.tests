@@ -1,4 +1,5 @@
 // These tests run the real main on a fake terminal. Time is simulated, so waiting takes no time.
+import crc
 import sockets { FakeSignals }
 import system { FakeDisk, FakeEnv, FakeLog, FakeStdin, FakeStdout }
 import unix { FakeTerminal }
@@ -52,6 +53,27 @@ test "a missing or damaged dump is refused before the screen is touched" {
   Fs.files.clear()
   expect main() == 1 and has_logged("no such file")
   expect Stdout.out.is_empty()
+}
+
+test "each refusal gives its reason, and leaves the file as it was" {
+  // The event types start at byte 20, and the slots at 220.
+  (at, byte, reason) = each<(Size, u8, Str)>(
+    (0, 'X', "it isn't an event ring dump"),
+    (4, 2, "its format is version 2, and only 1 is supported"),
+    (11, 0xff, "it's cut short"),
+    (12, 7, "its header places entries outside the ring"),
+    (60, 0, "the name of event type 1 is empty or isn't UTF-8"),
+    (132, 4, "event type 2 has an unknown severity"),
+    (262, 5, "slot 3 holds an unknown event type"),
+    (174, 1, "it holds more brownout entries than its counter says were written"),
+  )
+  var damaged = small_dump().encode()
+  damaged[at] = byte
+  damaged.truncate(damaged.size - 4)
+  damaged.put_le32(crc.crc32(0, damaged))
+  Fs.files["pump.ring"] = damaged
+  expect main() == 1 and has_logged("ringview: can't load pump.ring: {reason}")
+  expect Stdout.out.is_empty() and Fs.files["pump.ring"] == damaged
 }
 
 test "a file that goes on past the dump's end is refused" {
