@@ -29,9 +29,13 @@ fn frame_after(groups: [Str], dump: Dump) -> tui.Frame {
 fn squeezed(line: Str) -> Text { line.words().list().join(" ") }
 
 // Returns the lines that have words on them, with one space between words.
-fn screen_after(groups: [Str], dump: Dump = small_dump()) -> List<Text> {
-  lines = frame_after(groups, dump).text().lines().map(line => squeezed(line))
+fn lines_of(frame: tui.Frame) -> List<Text> {
+  lines = frame.text().lines().map(line => squeezed(line))
   lines.filter(line => not line.is_empty() and not line.starts_with("─"))
+}
+
+fn screen_after(groups: [Str], dump: Dump = small_dump()) -> List<Text> {
+  lines_of(frame_after(groups, dump))
 }
 
 fn selection_after(groups: [Str], dump: Dump = small_dump()) -> Text {
@@ -59,6 +63,11 @@ test "the newest entry starts selected, and keys move the selection" {
 
 test "an empty ring says so" {
   expect screen_after([up], dump_after(4, [])).has("The ring is empty.")
+}
+
+test "a dump with no event types says so" {
+  bare = Dump { events: [], ring: Ring.new(4, 0) }
+  expect screen_after(["-", "/a\r", "\t"], bare).has("The dump has no event types.")
 }
 
 test "Tab opens the summary, which lists every event type with the most severe first" {
@@ -247,6 +256,88 @@ test "whatever is pressed, the rows and the totals agree" (
   }
 }
 
+// Each of these filters matches just the names that start with it.
+type Prefix = brown | batt | radio | tick | watch
+type Command = filter(Prefix) | replay(u8) | halve | double | back
+
+// What a ring of this size keeps: the most severe writes, and the newest among equals.
+fn positions_kept(writes: [fixtures.Event], slots: Size) -> List<Size> {
+  positions = List.filled_by(writes.size, at => Size(at))
+  positions.sorted_by(at => Int(writes[at].severity)).last_items(slots).sorted()
+}
+
+// The lines that a device with `slots` would show of its own ring: the entries, then the summary's
+// rows in the order of the table of events, then the totals.
+fn plain_lines(
+  writes: [fixtures.Event],
+  slots: Size,
+  filter: Str,
+) -> (List<Text>, List<Text>, Text) {
+  kept = positions_kept(writes, slots).filter(at => writes[at].name.starts_with(filter))
+  entries =
+    kept.map(at => "0d 00:00:0{at % 3}.000 {writes[at].severity.name} {writes[at].name} {at}")
+  counts = fixtures.Event.all.filter(event => event.name.starts_with(filter)).map(event => {
+    written = writes.count(other => other == event)
+    retained = kept.count(at => writes[at] == event)
+    "{event.name} {event.severity.name} {written} {retained} {written - retained} 0"
+  })
+
+  written = writes.count(event => event.name.starts_with(filter))
+  (entries, counts, ": {written} written = {kept.size} retained + {written - kept.size} lost")
+}
+
+type Writes = List<fixtures.Event> where it.size <= 20
+type Commands = List<Command> where it.size <= 6
+
+test "after any filters and replays, both pages show what a plain device would have kept" (
+  writes: Writes,
+  commands: Commands,
+) {
+  device_slots = 5
+  dump = dump_after(device_slots, List.filled_by(writes.size, at => (at % 3, writes[at])))
+  var slots = device_slots, filter = ""
+  var app = App.new("pump.ring", dump), session = ui.Session.new((80, 14))
+  for command in commands {
+    keys = match command {
+      :filter(prefix) => {
+        erase = "\x7f".repeat(filter.size)
+        filter = prefix.name
+        "/{erase}{filter}\r"
+      }
+      :replay(number) => {
+        slots = 1 + number % device_slots
+        "r{slots}\r"
+      }
+      :halve => {
+        slots = (slots + 1) / 2
+        "-"
+      }
+      :double => {
+        slots = min(slots * 2, device_slots)
+        "+"
+      }
+      :back => {
+        if filter.is_empty() { slots = device_slots }
+        filter = ""
+        escape
+      }
+    }
+
+    (entries, counts, totals) = plain_lines(writes, slots, filter)
+    session.send_keys(keys)
+    entries_page = lines_of(render(edit session, edit app))
+    expect entries_page.filter(line => line.starts_with("0d")) == entries
+    expect entries_page.any(line => line.ends_with(totals))
+
+    session.send_keys("\t")
+    summary_page = lines_of(render(edit session, edit app))
+    expect counts.all(row => summary_page.any(line => "{line} ".starts_with("{row} ")))
+    expect summary_page.count(line => fixtures.Event.all.any(event => line.starts_with(event.name)))
+      == counts.size
+    session.send_keys("\t")
+  }
+}
+
 test "the keys' hints fit in 80 columns, and show the step" {
   expect screen_after(["s"]).last_items(2) == [
     "Tab page / filter r replay - halve ring + double Esc back q quit",
@@ -261,6 +352,16 @@ test "a device that lost a fault but kept a tick is shown, with a warning" {
   screen = screen_after(["\t"], Dump { ..good, ring: Ring.restore(6, good.ring.entries, counters) })
   expect screen[1] == "This device lost entries that it should have kept, so a replay isn't exact."
   expect screen.has("watchdog fault 1 0 1 0")
+}
+
+test "a device that lost a fault but kept only warnings and faults gets the warning too" {
+  good = dump_after(2, [(1, :battery_low), (2, :brownout)])
+  var counters = good.ring.tallies.map(tally => tally.written)
+  counters[Int(fixtures.Event.watchdog)] = Counter.new(1)
+  broken = Dump { ..good, ring: Ring.restore(2, good.ring.entries, counters) }
+  keys = each("", "-", "/brwn\r")
+  expect screen_after([keys], broken)[1].starts_with("This device lost entries")
+  expect not screen_after([keys], good)[1].starts_with("This device lost entries")
 }
 
 test "the summary gives up other columns before it cuts a name or a count" {
