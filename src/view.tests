@@ -5,6 +5,7 @@ import ./fixtures { dump_after, small_dump }
 import ./ring { Ring }
 
 const up = "\x1b[A"
+const down = "\x1b[B"
 const left = "\x1b[D"
 const right = "\x1b[C"
 const home = "\x1b[H"
@@ -108,6 +109,26 @@ test "Esc clears the filter, while it's being typed or afterward" {
   expect screen_after(["/brwn\r", escape]) == screen_after([])
 }
 
+test "the filter's prompt opens with the filter in it" {
+  expect screen_after(["/br\r", "/wn"]) == screen_after(["/brwn"])
+}
+
+test "a blank filter shows all events, and a capital makes case count" {
+  expect screen_after(["/ \r"]) == screen_after([])
+  expect screen_after(["/Brwn"]).has("No retained entry matches the filter.")
+}
+
+test "the letters that a filter matched are underlined" {
+  runs = frame_after(["/wdg", "\t"], small_dump()).runs().flat_map(line => line)
+  expect runs.filter(run => run.style.underline).map(run => run.text) == ["Summary", "w", "d", "g"]
+}
+
+test "the summary has its own selection, which a filter moves to the best match" {
+  expect selection_after(["\t", down, down]) == "battery_low warning 1 1 0 0"
+  expect selection_after(["\t", down, down, "/t"]) == "tick debug 3 1 2 0"
+  expect selection_after(["\t", down, left, "\t"]) == selection_after([])
+}
+
 test "a command's letter is only text at a prompt" {
   expect screen_after(["/q"]).last_items(2) == ["Filter: q", "Enter accept Esc clear"]
   expect screen_after(["/q"]).has("No retained entry matches the filter.")
@@ -166,6 +187,16 @@ test "a time that's refused stays at the prompt, and Esc gives up" {
   expect screen_after(["tnoon\r"]).last_items(2)
     == ["Go to: noon", "Type a time such as 2d 03:15:20."]
   expect screen_after(["/brwn\r", "tnoon\r", escape]) == screen_after(["/brwn\r"])
+}
+
+test "a refusal is forgotten once the answer is edited or given up" {
+  expect screen_after(["r7\r", "\x7f"]) == screen_after(["r"])
+  expect screen_after(["r7\r", "\x7f3\r"]) == screen_after(["r3\r"])
+  expect screen_after(["r7\r", escape, "t"]) == screen_after(["t"])
+}
+
+test "a number of slots can be typed as it's shown" {
+  expect screen_after(["r1,500\r"], dump_after(2000, []))[0].ends_with("0 of 1,500 slots used")
 }
 
 test "a replay shows what a smaller ring would have kept and lost" {
