@@ -103,6 +103,12 @@ pub fn App.new(file_name: Str, take dump: Dump) -> App {
 
 // Returns the entry that the user last chose. The selection stays on it or near it.
 fn App.choice(self) -> Anchor? {
+  claim if @hidden_choice is none and not @rows.value.is_empty() {
+    result is some(choice) and choice.is_at(@rows.value, @selected)
+  } else {
+    result == @hidden_choice
+  }
+
   if @hidden_choice is not none or @rows.value.is_empty() { return @hidden_choice }
   Anchor.new(@rows.value, @selected)
 }
@@ -134,6 +140,7 @@ fn App.show(edit self, take ring: Frozen<Ring>, filter: Str) {
 
 pub fn App.select(edit self, row: Size) {
   require row < max(@rows.value.size, 1)
+  claim @selected == row and (@rows.value.is_empty() or @hidden_choice is none)
 
   @selected = row
   if not @rows.value.is_empty() { @hidden_choice = none }
@@ -154,6 +161,7 @@ pub fn App.turn_page(edit self) {
 fn App.set_filter(edit self, filter: Str) {
   // A filter changes no event's counts.
   claim @filter == filter and @ring.value == old @ring.value
+  claim if (old self).choice() is some(choice) { @choice() == choice }
 
   @selected_event = 0
   @show(@ring, filter)
@@ -173,6 +181,7 @@ pub fn App.more_lost(self) -> Int {
 fn App.replay(edit self, slots: Size) {
   proved require 1 <= slots <= @dump.ring.capacity
   claim @ring.capacity == slots and @filter == old @filter
+  claim if (old self).choice() is some(choice) { @choice() == choice }
 
   @show(Frozen.of(@dump.ring.replay(slots)), @filter)
 }
