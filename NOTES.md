@@ -21,14 +21,16 @@
 ## Other rules
 - A severity belongs to an event type, so all its entries have the same one.
 - A dump that holds more of an event than its counter says were written is refused as damaged.
-- A dump that shows that the device broke the drop rule still opens, under a warning.
+- A dump that shows that the device broke the drop rule still opens, under a warning. A device
+  that only dropped the wrong entry of the right severity leaves no sign, and gets none.
+- An event's name ends at its first zero byte, and the rest of its 32 are ignored.
 - A replay has from one slot up to the device's own number. A larger ring would need lost entries.
-- The viewer opens at the newest entry. When a filter or a replay hides the selected entry, the one
-  nearest in time is selected.
+- The viewer opens at the newest entry. The selection stays on its entry, even among identical ones.
+  While a filter or a replay hides that entry, the one nearest in time is selected.
 - Entries are never sorted by time. If the clock went back, a step counts the jump as distance, and
   going to a time picks the nearest entry, or the first written of several.
 - A time that's typed with no day is on the selected entry's day.
-- A filter ignores case unless it has a capital, and its words match in any order.
+- A filter ignores accents, and case too unless it has a capital. Its words match in any order.
 - The summary lists the most severe events first, or under a filter, the best matches. If it's short
   of room, it leaves out the column of wraps and then that of severities.
 - The exit code is 0 after q, 130 after Ctrl-C, 1 if the dump or the terminal can't be used, and 2

@@ -41,11 +41,35 @@ oldest one's slot to the last slot and then on from slot 0. Unused slots may hol
 - A batch of writes leaves the same ring as writing them one at a time.
 - If the device followed the drop rule, a replay keeps just the entries that a smaller ring would
   have kept of all its writes, whatever the lost ones were.
-- Given the event types that match a filter, the entries picked are all of theirs and no others, in
-  order, and the totals are the sums of their counts.
+- Decoding accepts just the bytes that follow the format above, have the right checksum, and hold no
+  more of an event than its counter says were written. It doesn't panic on any others. The entries
+  come out in write order from the oldest slot, each with its event type's severity, and the names
+  and counts are the dump's own.
+- A dump is marked for the warning just when it lost an entry that it had room for, or one more
+  severe than an entry that it kept. A device that follows the drop rule is never marked. An unmarked
+  dump is one that the rule could have left, which doesn't show that the device followed it.
+- Whatever the user does, the viewer's dump is unchanged, and its ring is what that many slots keep
+  of the dump. Given the event types that match the filter, its rows are all of their entries in that
+  ring and no others, in order, and its totals are the sums of their counts. Typing a filter changes
+  no count. A replay's count of further lost entries is the sum of each event type's.
+- The chosen entry stays selected if it's among the rows after a filter or a replay, and otherwise
+  the first of those nearest in time is selected. Identical entries are told apart by counting from
+  the newest, and it's only tested that this finds the same write.
+- A step in time stops at the first row that's far enough, or at the end.
+
+The compiler also checks that the program only reads files. These proofs are about calls that return.
+Only the decoder is proved not to panic, and that leaves out running out of memory.
 
 ## What's only tested or checked
-Reading the dump's bytes and refusing damaged ones, matching names, moving by time, the warning about
-a device that broke the drop rule, and everything about the screen and its keys are only tested. The
-tests include a dump of a million entries and 65,535 event types. The runtime lets the program read
-the dump that it's given, and write no file.
+The proofs start at the bytes that are given to the decoder, and stop at the viewer's state. So these
+are only tested:
+- Reading the file, the reason that's given for a refusal, the exit codes, and writing a dump.
+- Which event types match a filter, their order, and that each is listed once, which the totals rely
+  on. These are compared with a plain matcher.
+- Reading and showing times, the length of each step, and which number of slots a key asks for.
+- What each key does and all that's drawn, including the warning and the replay's banner. Both pages
+  are compared with a plain device after generated filters and replays.
+
+The tests include a dump of a million entries and 65,535 event types. At run time, a row that the
+screen selects is checked to exist, and the runtime lets the program read the dump that it's given,
+and write no file.
