@@ -26,8 +26,8 @@ proof fn extra_losses_add_up(ring: Ring, device: Ring, events: Int) {
 
   if events > 0 {
     extra_losses_add_up(ring, device, events - 1)
-    count_one_more(ring.entries, events - 1)
-    count_one_more(device.entries, events - 1)
+    count_one_more(ring.entries, events - 1)    // The last event type's share of the replay,
+    count_one_more(device.entries, events - 1)  // and of the device's ring.
   }
 }
 

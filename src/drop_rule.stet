@@ -66,8 +66,6 @@ pub proof fn lost_writes_dont_matter(writes: [Entry], larger: Int, smaller: Int)
 pub proof fn nothing_lost_with_room(writes: [Entry], capacity: Int) {
   require writes.size <= capacity
   claim after_writes([], writes, capacity) == writes
-
-  drops_can_wait(writes, capacity)
 }
 
 // Nothing is lost while there's room, or while something less severe is kept.
@@ -137,9 +135,7 @@ proof fn trim_to_kept(lost: [Entry], kept: [Entry], capacity: Int) {
 
   if not lost.is_empty() {
     at = next_to_drop(lost + kept)
-    prove may_have_lost(kept, capacity, lost[0].rank())
-    prove at < lost.size
-    prove after_drop(lost + kept) == lost.without(at) + kept
+    prove at < lost.size  // The lost entries are older, and no more severe.
     trim_to_kept(lost.without(at), kept, capacity)
   }
 }
@@ -172,5 +168,5 @@ proof fn drop_and_write_commute(entries: [Entry], entry: Entry) {
   require not entries.is_empty()
   claim after_drop(after_drop(entries) + [entry]) == after_drop(after_drop(entries + [entry]))
 
-  drop_after_write(after_drop(entries), entry)
+  drop_after_write(after_drop(entries), entry)  // What the second drop takes, after the write.
 }

@@ -118,7 +118,6 @@ fn read_body(bytes: [u8], header: Header) -> Dump {
   var events = List<EventType>(), counters = List<Counter>()
   for event in 0..header.event_count {
     invariant events.size == event and counters.size == event
-    invariant every earlier in 0..event { layout.is_sound_event_type(bytes, earlier) }
     invariant every earlier in 0..event {
       events[earlier].is_from(bytes, earlier)
         and counters[earlier].total() == layout.written(bytes, earlier)
@@ -194,15 +193,6 @@ fn read_entries(bytes: [u8], header: Header, events: [EventType]) -> List<Entry>
 
   var entries = List<Entry>()
   for position in 0..Int(header.used) {
-    invariant entries.size == position
-    invariant every earlier in 0..position {
-      layout.event_in(bytes, layout.slot_of(bytes, earlier)) < events.size
-    }
-
-    invariant every earlier, entry in entries {
-      entry.event < events.size and layout.is_in_slot(entry, bytes, layout.slot_of(bytes, earlier))
-    }
-
     slot = (header.oldest_slot + position) % header.capacity
     prove slot == layout.slot_of(bytes, position)
     entries.push(read_entry(bytes, slot, events))
