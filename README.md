@@ -46,23 +46,24 @@ oldest one's slot to the last slot and then on from slot 0. Unused slots may hol
   come out in write order from the oldest slot, each with its event type's severity, and the names
   and counts are the dump's own.
 - A dump is marked for the warning just when it lost an entry that it had room for, or one more
-  severe than an entry that it kept. A device that follows the drop rule is never marked. An unmarked
-  dump is one that the rule could have left, which doesn't show that the device followed it.
+  severe than an entry that it kept. A device that follows the drop rule is never marked. An
+  unmarked dump is one that the rule could have left, which doesn't show that the device followed
+  it.
 - Whatever the user does, the viewer's dump is unchanged, and its ring is what that many slots keep
-  of the dump. Given the event types that match the filter, its rows are all of their entries in that
-  ring and no others, in order, and its totals are the sums of their counts. Typing a filter changes
-  no count. A replay's count of further lost entries is the sum of each event type's.
+  of the dump. Given the event types that match the filter, its rows are all of their entries in
+  that ring and no others, in order, and its totals are the sums of their counts. Typing a filter
+  changes no count. A replay's count of further lost entries is the sum of each event type's.
 - The chosen entry stays selected if it's among the rows after a filter or a replay, and otherwise
   the first of those nearest in time is selected. Identical entries are told apart by counting from
   the newest, and it's only tested that this finds the same write.
 - A step in time stops at the first row that's far enough, or at the end.
 
-The compiler also checks that the program only reads files. These proofs are about calls that return.
-Only the decoder is proved not to panic, and that leaves out running out of memory.
+The compiler also checks that the program only reads files. These proofs are about calls that
+return. Only the decoder is proved not to panic, and that leaves out running out of memory.
 
 ## What's only tested or checked
-The proofs start at the bytes that are given to the decoder, and stop at the viewer's state. So these
-are only tested:
+The proofs start at the bytes that are given to the decoder, and stop at the viewer's state. So
+these are only tested:
 - Reading the file, the reason that's given for a refusal, the exit codes, and writing a dump.
 - Which event types match a filter, their order, and that each is listed once, which the totals rely
   on. These are compared with a plain matcher.
