@@ -148,6 +148,13 @@ test "a name can't send control codes to the terminal" {
   expect selection_after([], dump) == "0d 01:06:41.000 debug a?[2J?b 7"
 }
 
+test "a name keeps its accents and vowel signs" {
+  name = each<Str>("de\u{301}faut", "ไฟดับ", "त्रुटि")
+  var dump = small_dump()
+  dump.events[0].name = name
+  expect selection_after([], dump) == "0d 01:06:41.000 debug {name} 7"
+}
+
 test "Left and Right scroll by time, and s changes how far" {
   expect selection_after([left]) == "0d 00:02:10.000 fault brownout 5"
   expect selection_after([home, right]) == "0d 00:01:40.000 warning battery_low 4"
