@@ -2,7 +2,7 @@
 import unicode
 import extra/fuzzy
 import extra/term_ui as ui
-import extra/tui { Run, Style }
+import extra/tui { Style, StyledRange }
 import ./app { App }
 import ./clock
 import ./entry { Severity }
@@ -123,13 +123,14 @@ fn summary_cell(app: App, event: Size, column: SummaryColumn, query: fuzzy.Query
 
 // Underlines the letters that the filter matched.
 fn name_cell(name: Str, query: fuzzy.Query, style: Style) {
-  matched = query.match_offsets(name)
-  var runs = List<Run>()
-  for (offset, letter) in unicode.char_indices(name) {
-    runs.push(Run { text: "{letter}", style: Style { ..style, underline: matched.has(offset) } })
+  var ranges: List<StyledRange> = [StyledRange { start: 0, end: name.size, style }]
+  for offset in query.match_offsets(name) {
+    // A letter and its marks are drawn as one, in the style of their first byte.
+    start = unicode.grapheme_start(name, offset)
+    ranges.push(StyledRange { start, end: start + 1, style: Style { ..style, underline: true } })
   }
 
-  ui.styled_text(runs, wraps: false)
+  ui.styled_text(tui.styled_runs(name, ranges), wraps: false)
 }
 
 fn number_cell(number: Int) {

@@ -123,6 +123,20 @@ test "the letters that a filter matched are underlined" {
   expect runs.filter(run => run.style.underline).map(run => run.text) == ["Summary", "w", "d", "g"]
 }
 
+test "a matched letter is underlined together with its marks" {
+  (name, typed, underlined) = each<(Str, Str, Str)>(
+    ("de\u{301}faut", "ef", "e\u{301}f"),
+    ("ไฟดับ", "ด", "ดั"),
+    ("त्रुटि", "र", "त्रु"),
+  )
+  var dump = small_dump()
+  dump.events[0].name = name
+  frame = frame_after(["/{typed}", "\t"], dump)
+  runs = frame.runs().flat_map(line => line)
+  expect runs.filter(run => run.style.underline).map(run => run.text) == ["Summary", underlined]
+  expect lines_of(frame).has("{name} debug 3 1 2 0")
+}
+
 test "the summary has its own selection, which a filter moves to the best match" {
   expect selection_after(["\t", down, down]) == "battery_low warning 1 1 0 0"
   expect selection_after(["\t", down, down, "/t"]) == "tick debug 3 1 2 0"
