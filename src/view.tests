@@ -156,6 +156,10 @@ test "the selection stays near its entry as the filter changes" {
   expect selection_after(["/brwn", up, escape]) == "0d 00:00:10.000 fault brownout 1"
 }
 
+test "looking up a count on the summary doesn't lose the user's place among the entries" {
+  expect selection_after([up, "\t", "/brwn\r", escape, "\t"]) == selection_after([up])
+}
+
 test "a name can't send control codes to the terminal" {
   var dump = small_dump()
   dump.events[0].name = "a\x1b[2J\nb"
