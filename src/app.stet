@@ -31,7 +31,7 @@ pub type App {
   pub readonly follows_drop_rule: Bool,
   pub readonly page: Page = :entries,
   pub readonly filter: Text = "",
-  pub step: Step = :minute,
+  pub readonly step: Step = :minute,
 
   // The ring that both pages show, which is the device's own or a replay into a smaller one.
   pub readonly ring: Frozen<Ring>,
@@ -46,7 +46,7 @@ pub type App {
   // The event types that match the filter, their totals, and the selected row.
   pub readonly events: Frozen<List<Size>>,
   pub readonly totals: Totals,
-  pub selected_event: Size = 0,
+  pub readonly selected_event: Size = 0,
 
   // What the summary's columns need room for.
   pub readonly longest_name: Size,
@@ -75,6 +75,11 @@ pub type App {
   claim if @hidden_choice is some(choice) {
     choice.find(@rows.value) is none
       and @selected == timeline.nearest(@rows.value, choice.entry.time)
+  }
+
+  // The user's choice of entry is kept by everything but a move, or an answer at a prompt.
+  claim every pub method except [select, step_later, step_earlier, accept_prompt] {
+    @keeps_choice_of(old self)
   }
 
 // Starts at the newest entry.
@@ -154,6 +159,10 @@ pub fn App.step_earlier(edit self) {
   if not @rows.value.is_empty() { @select(timeline.earlier(@rows.value, @selected, @step)) }
 }
 
+pub fn App.change_step(edit self) { @step = @step.next() }
+
+pub fn App.select_event(edit self, row: Size) { @selected_event = row }
+
 pub fn App.turn_page(edit self) {
   @page = if @page is :entries { :summary } else { :entries }
 }
@@ -161,7 +170,7 @@ pub fn App.turn_page(edit self) {
 fn App.set_filter(edit self, filter: Str) {
   // A filter changes no event's counts.
   claim @filter == filter and @ring.value == old @ring.value
-  claim if (old self).choice() is some(choice) { @choice() == choice }
+  claim @keeps_choice_of(old self)
 
   @selected_event = 0
   @show(@ring, filter)
@@ -181,7 +190,7 @@ pub fn App.more_lost(self) -> Int {
 fn App.replay(edit self, slots: Size) {
   proved require 1 <= slots <= @dump.ring.capacity
   claim @ring.capacity == slots and @filter == old @filter
-  claim if (old self).choice() is some(choice) { @choice() == choice }
+  claim @keeps_choice_of(old self)
 
   @show(Frozen.of(@dump.ring.replay(slots)), @filter)
 }
@@ -211,6 +220,11 @@ pub fn App.set_typed(edit self, typed: Str) {
 
 // An answer that's refused stays at the prompt, to be corrected.
 pub fn App.accept_prompt(edit self) {
+  // An answer chooses an entry only if it's a time, or a filter whose entries the user can see.
+  claim @keeps_choice_of(old self)
+    or old @prompt == :time
+    or (old @prompt == :filter and old @page == :entries)
+
   prompt = @prompt else return
   match prompt {
     // If the filter is cleared later, the user sees what happened around the entry that it found.

@@ -71,7 +71,7 @@ pub fn summary(edit app: App) {
       align: column.align,
     })
 
-    app.selected_event = ui.table_list(
+    selected = ui.table_list(
       "summary",
       headings,
       count,
@@ -79,6 +79,7 @@ pub fn summary(edit app: App) {
       takes_focus: false,
       (row, column) => summary_cell(app, app.events.value[row], columns[column], query),
     )
+    app.select_event(selected)
   })
 }
 

@@ -60,7 +60,7 @@ fn commands(edit app: App) {
 fn time_commands(edit app: App) {
   if ui.is_pressed(:left) { app.step_earlier() }
   if ui.is_pressed(:right) { app.step_later() }
-  if ui.is_pressed(:char('s')) { app.step = app.step.next() }
+  if ui.is_pressed(:char('s')) { app.change_step() }
   if ui.is_pressed(:char('t')) { app.open_prompt(:time) }
 }
 
