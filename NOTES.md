@@ -27,6 +27,8 @@
 - A replay has from one slot up to the device's own number. A larger ring would need lost entries.
 - The viewer opens at the newest entry. The selection stays on its entry, even among identical ones.
   While a filter or a replay hides that entry, the one nearest in time is selected.
+- Enter at the filter's prompt chooses the selected entry, so clearing the filter then shows what
+  happened around it. On the summary, where no entry can be seen, it chooses none.
 - Entries are never sorted by time. If the clock went back, a step counts the jump as distance, and
   going to a time picks the nearest entry, or the first written of several.
 - A time that's typed with no day is on the selected entry's day.

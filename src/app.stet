@@ -228,7 +228,7 @@ pub fn App.accept_prompt(edit self) {
   prompt = @prompt else return
   match prompt {
     // If the filter is cleared later, the user sees what happened around the entry that it found.
-    :filter => @select(@selected)
+    :filter => if @page is :entries { @select(@selected) }
     :time => @go_to_typed_time()
     :slots => @replay_typed_slots()
   }
