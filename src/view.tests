@@ -431,3 +431,19 @@ test "the summary gives up other columns before it cuts a name or a count" {
   wordy.events[0].name = "t".repeat(32)
   expect screen_after(["\t", "-"], wordy).has("{"t".repeat(32)} debug 3 0 3 1")
 }
+
+test "the summary makes room for a name as it's drawn, and not for its bytes" {
+  // In this replay, the other columns leave 27 of the 80 for a name.
+  (name, heading) = each<(Text, Str)>(
+    ("t".repeat(27), "Lost Wraps More lost"),
+    ("t".repeat(28), "Lost More lost"),
+    ("電源電圧低下警告発生", "Lost Wraps More lost"),
+    ("ошибка_батарейки", "Lost Wraps More lost"),
+    ("a\tb\tc\tlow_battery", "Lost More lost"),
+  )
+  var dump = small_dump()
+  dump.events[0].name = name
+  screen = screen_after(["\t", "-"], dump)
+  expect screen[2] == "Event Severity Written Retained {heading}"
+  expect screen.any(line => line.starts_with("{squeezed(name)} debug "))
+}
