@@ -1,6 +1,7 @@
 // What the viewer is showing, and what the user can do to it. It knows nothing about the screen.
 part app_proof
 
+import extra/tui
 import ./anchor { Anchor }
 import ./clock
 import ./counter { Counter }
@@ -49,7 +50,7 @@ pub type App {
   pub readonly selected_event: Size = 0,
 
   // What the summary's columns need room for.
-  pub readonly longest_name: Size,
+  pub readonly widest_name: Size,
   pub readonly most_written: Counter,
 
   // The open prompt, what's been typed at it, and why that was refused.
@@ -95,7 +96,7 @@ pub fn App.new(file_name: Str, take dump: Dump) -> App {
   App {
     file_name,
     follows_drop_rule: dump.follows_drop_rule(),
-    longest_name: dump.events.map(event => event.name.size).max() else 0,
+    widest_name: dump.events.map(event => tui.display_width(event.name)).max() else 0,
     most_written: dump.ring.tallies.max_by(tally => tally.written.total())?.written else Counter {},
     totals: summary.totals(dump.ring, events),
     selected: max(rows.size - 1, 0),

@@ -98,7 +98,7 @@ fn columns_that_fit(app: App, width: Size) -> List<SummaryColumn> {
 
 fn width_of(app: App, column: SummaryColumn) -> Size {
   widest = match column {
-    :event => app.longest_name
+    :event => app.widest_name
     :severity => 0
     :written | :lost => app.most_written.total().with_commas().size
     :retained | :more_lost => app.dump.ring.entries.size.with_commas().size

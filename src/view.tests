@@ -435,15 +435,15 @@ test "the summary gives up other columns before it cuts a name or a count" {
 test "the summary makes room for a name as it's drawn, and not for its bytes" {
   // In this replay, the other columns leave 27 of the 80 for a name.
   (name, heading) = each<(Text, Str)>(
-    ("t".repeat(27), "Lost Wraps More lost"),
-    ("t".repeat(28), "Lost More lost"),
-    ("電源電圧低下警告発生", "Lost Wraps More lost"),
-    ("ошибка_батарейки", "Lost Wraps More lost"),
-    ("a\tb\tc\tlow_battery", "Lost More lost"),
+    ("t".repeat(27), "Severity Written Retained Lost Wraps"),
+    ("t".repeat(28), "Severity Written Retained Lost"),
+    ("電源電圧低下警告発生", "Severity Written Retained Lost Wraps"),
+    ("ошибка_батарейки", "Severity Written Retained Lost Wraps"),
+    ("a\tb\tc\tlow_battery", "Written Retained Lost"),
   )
   var dump = small_dump()
   dump.events[0].name = name
   screen = screen_after(["\t", "-"], dump)
-  expect screen[2] == "Event Severity Written Retained {heading}"
-  expect screen.any(line => line.starts_with("{squeezed(name)} debug "))
+  expect screen[2] == "Event {heading} More lost"
+  expect screen.any(line => line.starts_with("{squeezed(name)} "))
 }
