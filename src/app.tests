@@ -1,13 +1,21 @@
 import ./fixtures { Event, dump_after }
 
-// Three boots, each logged alike since the clock restarts. The fixture's values are cleared.
-fn dump_of_three_boots() -> Dump {
-  numbered = dump_after(6, [(0, :watchdog), (5, :tick), (0, :watchdog), (7, :tick), (0, :watchdog)])
+// The fixture numbers its entries, so this makes those of one time and event identical.
+fn without_values(numbered: Dump) -> Dump {
   entries = numbered.ring.entries.map(entry => Entry { ..entry, value: 0 })
-  Dump {
-    ..numbered,
-    ring: Ring.restore(6, entries, numbered.ring.tallies.map(tally => tally.written)),
-  }
+  counters = numbered.ring.tallies.map(tally => tally.written)
+  Dump { ..numbered, ring: Ring.restore(numbered.ring.capacity, entries, counters) }
+}
+
+// Three boots, each logged alike since the clock restarts.
+fn dump_of_three_boots() -> Dump {
+  without_values(dump_after(6, [
+    (0, :watchdog),
+    (5, :tick),
+    (0, :watchdog),
+    (7, :tick),
+    (0, :watchdog),
+  ]))
 }
 
 test "the selection stays on its entry among others with the same time" {
@@ -57,4 +65,30 @@ test "a hidden entry gives way to the one nearest in time, and comes back" {
   expect app.rows.value[app.selected].value == 2
   app.go_back()
   expect app.selected == 1
+}
+
+type Action = select(u8) | filter(Event) | replay(u8) | back
+type Actions = List<Action> where it.size <= 8
+type Writes = List<(Bool, Event)> where it.size <= 12
+
+fn App.act(edit self, action: Action) {
+  match action {
+    :select(row) => @select(row % max(@rows.value.size, 1))
+    :filter(event) => @set_filter(event.name)
+    :replay(slots) => @replay(1 + slots % @dump.ring.capacity)
+    :back => @go_back()
+  }
+}
+
+test "the same write is selected whether or not its entry has identical copies" (
+  writes: Writes,
+  actions: Actions,
+) {
+  numbered = dump_after(8, writes.map(((is_late, event)) => (Int(is_late), event)))
+  var apart = App.new("a.ring", numbered), alike = App.new("b.ring", without_values(numbered))
+  for action in actions {
+    apart.act(action)
+    alike.act(action)
+    expect alike.selected == apart.selected
+  }
 }
