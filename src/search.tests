@@ -77,3 +77,21 @@ test "each event type that matches is listed once, and no other is" {
       == events.filter(event => is_match(names[event], typed))
   }
 }
+
+test "accents are ignored in a long list, where some names have them and some don't" {
+  names = all_spellings("eéb_", 4)
+  for typed in all_spellings("eéb", 3) {
+    events = List.filled_by(names.size, event => Size(event))
+    expect matching_events(named(names.map(name => name[..])), typed).sorted()
+      == events.filter(event => is_match(names[event].replace("é", "e"), typed.replace("é", "e")))
+  }
+}
+
+test "with no filter, the most severe event types come first, in the dump's order" {
+  names = all_spellings("abé_", each(2, 4)).reversed()
+  types =
+    List.filled_by(names.size, at => EventType { name: names[at], severity: Severity.all[at % 4] })
+  events = List.filled_by(names.size, event => Size(event))
+  expect matching_events(types, each("", " "))
+    == [3, 2, 1, 0].flat_map(rank => events.filter(event => event % 4 == rank))
+}
