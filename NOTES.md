@@ -5,8 +5,13 @@
   device's would replace the reader in src/dump.stet.
 - **How does the device record a wrap?** A 16-bit counter alone can't tell 5 writes from 65,541, so
   no viewer could be exact. We assume that each counter carries into a 32-bit count of its wraps.
+  If a device leaves that count at 0, its 65,541 writes are shown as 5, with no warning.
 - **Is the entry being written "present" when the ring must drop one?** We say yes: a debug entry
   that meets a ring full of faults is itself lost. Otherwise chatter would overwrite a fault.
+  A device that always stores the new entry can get the warning that it broke the rule.
+- **Does the device's clock restart when it boots?** If so, "nearest in time" can be in another
+  boot, both for `t` and when a filter or a replay hides the selected entry. The alternative is to
+  prefer the selected entry's boot.
 
 ## Rules that must always hold
 1. When the ring must drop an entry, it drops the oldest entry of the lowest severity present. So
@@ -34,6 +39,7 @@
 - A time that's typed with no day is on the selected entry's day.
 - A filter ignores accents, and case too unless it has a capital. Its words match in any order.
 - The summary lists the most severe events first, or under a filter, the best matches. If it's short
-  of room, it leaves out the column of wraps and then that of severities.
+  of room, it leaves out the column of wraps and then that of severities, and then it cuts names
+  short with an ellipsis.
 - The exit code is 0 after q, 130 after Ctrl-C, 1 if the dump or the terminal can't be used, and 2
   for a wrong command line. `--sample` refuses to write to a terminal.

@@ -54,8 +54,9 @@ oldest one's slot to the last slot and then on from slot 0. Unused slots may hol
   that ring and no others, in order, and its totals are the sums of their counts. Typing a filter
   changes no count. A replay's count of further lost entries is the sum of each event type's.
 - The chosen entry stays selected if it's among the rows after a filter or a replay, and otherwise
-  the first of those nearest in time is selected. Identical entries are told apart by counting from
-  the newest, and it's only tested that this finds the same write.
+  the first of those nearest in time is selected. Only a move, going to a time, or accepting a
+  filter on the entries' page chooses another. Identical entries are told apart by counting from the
+  newest, and it's only tested that this finds the same write.
 - A step in time stops at the first row that's far enough, or at the end.
 
 The compiler also checks that the program only reads files. These proofs are about calls that
@@ -65,8 +66,9 @@ return. Only the decoder is proved not to panic, and that leaves out running out
 The proofs start at the bytes that are given to the decoder, and stop at the viewer's state. So
 these are only tested:
 - Reading the file, the reason that's given for a refusal, the exit codes, and writing a dump.
-- Which event types match a filter, their order, and that each is listed once, which the totals rely
-  on. These are compared with a plain matcher.
+- Which event types match a filter, that all of them do when there's none, and that each is listed
+  once. The rows and the totals rely on these, which are compared with a plain matcher. The
+  summary's order is tested by examples.
 - Reading and showing times, the length of each step, and which number of slots a key asks for.
 - What each key does and all that's drawn, including the warning and the replay's banner. Both pages
   are compared with a plain device after generated filters and replays.
