@@ -1,17 +1,7 @@
 # Notes
 
 ## Open questions
-- **What is the device's format?** SPEC.md doesn't give one, so README.md defines one. A real
-  device's would replace the reader in src/dump.stet.
-- **How does the device record a wrap?** A 16-bit counter alone can't tell 5 writes from 65,541, so
-  no viewer could be exact. We assume that each counter carries into a 32-bit count of its wraps.
-  If a device leaves that count at 0, its 65,541 writes are shown as 5, with no warning.
-- **Is the entry being written "present" when the ring must drop one?** We say yes: a debug entry
-  that meets a ring full of faults is itself lost. Otherwise chatter would overwrite a fault.
-  A device that always stores the new entry can get the warning that it broke the rule.
-- **Does the device's clock restart when it boots?** If so, "nearest in time" can be in another
-  boot, both for `t` and when a filter or a replay hides the selected entry. The alternative is to
-  prefer the selected entry's boot.
+None.
 
 ## Rules that must always hold
 1. When the ring must drop an entry, it drops the oldest entry of the lowest severity present. So
@@ -22,21 +12,39 @@
 5. A replay shows what a smaller ring would really have kept of all the device's writes.
 6. A filter shows every entry whose name matches and no other, and changes no event's counts.
 7. A damaged dump is refused with a reason, and the viewer never changes a dump.
+8. No filter or replay changes which boot an entry belongs to.
+9. While the chosen entry's boot has a row, a filter or a replay selects a row of that boot. `t`
+   leaves the selected entry's boot only for one that the user names.
+10. A dump whose clock never goes back has one boot. Nothing on the screen mentions boots, and they
+    make no difference to what a key selects, apart from a time that names a boot.
 
 ## Other rules
+- README.md's format is the device's, and each counter carries into a 32-bit count of its wraps.
+- The entry being written counts as present when the ring must drop one. So a debug entry that meets
+  a ring full of faults is itself lost.
 - A severity belongs to an event type, so all its entries have the same one.
 - A dump that holds more of an event than its counter says were written is refused as damaged.
 - A dump that shows that the device broke the drop rule still opens, under a warning. A device
   that only dropped the wrong entry of the right severity leaves no sign, and gets none.
 - An event's name ends at its first zero byte, and the rest of its 32 are ignored.
 - A replay has from one slot up to the device's own number. A larger ring would need lost entries.
+- A boot begins at the dump's first entry, and at each entry whose time is earlier than that of the
+  entry before it in the dump. An equal time begins none. Boots are numbered from 1, in write order.
+- If the dump has more than one boot, the entries' page has a Boot column before Time, and the hint
+  at `t`'s prompt shows how to name a boot.
 - The viewer opens at the newest entry. The selection stays on its entry, even among identical ones.
-  While a filter or a replay hides that entry, the one nearest in time is selected.
+- While a filter or a replay hides the chosen entry, the nearest in time of its boot's rows is
+  selected, or the first written of several. If its boot has no rows, it's the last row written
+  before it, or if there's none, the first row written after it.
 - Enter at the filter's prompt chooses the selected entry, so clearing the filter then shows what
   happened around it. On the summary, where no entry can be seen, it chooses none.
-- Entries are never sorted by time. If the clock went back, a step counts the jump as distance, and
-  going to a time picks the nearest entry, or the first written of several.
-- A time that's typed with no day is on the selected entry's day.
+- Entries are never sorted by time. If the clock went back, a step counts the jump as distance.
+- `t` goes to the nearest in time of the rows in the selected entry's boot, or the first written of
+  several. A time may begin with a boot and a space, as in `b2 01:00`, to go to that boot instead.
+- A time that's typed with no day is on the selected entry's day, or on day 0 if it names a boot.
+- A boot that the dump doesn't have is refused with "Type a boot from 1 to 3.", giving the last
+  boot's number, and one that has no rows with "Boot 3 has no entries shown." The prompt stays open
+  and the selection stays where it is. An empty dump counts as one boot that has no rows.
 - A filter ignores accents, and case too unless it has a capital. Its words match in any order.
 - The summary lists the most severe events first, or under a filter, the best matches. If it's short
   of room, it leaves out the column of wraps and then that of severities, and then it cuts names

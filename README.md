@@ -33,6 +33,9 @@ Numbers are unsigned and little-endian, and sizes are in bytes.
 The severities are 0 debug, 1 info, 2 warning and 3 fault. Entries are in write order, from the
 oldest one's slot to the last slot and then on from slot 0. Unused slots may hold anything.
 
+Each 16-bit write counter carries into its 32-bit count of wraps, and exact counts rely on this. The
+counter alone can't tell 5 writes from 65,541.
+
 ## What's proved
 - A write drops nothing while there's room. Otherwise it drops just the oldest entry of the lowest
   severity, counting the new one, and the rest stay in write order.
