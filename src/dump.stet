@@ -3,6 +3,7 @@ part dump_proof
 
 import crc
 import cursor { Cursor }
+import ./boots
 import ./counter { Counter }
 import ./drop_rule { after_writes, may_have_lost }
 import ./entry { Entry, Severity }
@@ -22,7 +23,7 @@ pub type Name = Text where 1 <= it.size <= name_size and not it.has(0)
 pub data EventType { name: Name, severity: Severity }
 
 pub data Dump { events: List<EventType>, ring: Ring }
-  where events.size == ring.tallies.size and ring.capacity >= 1
+  where events.size == ring.tallies.size and ring.capacity >= 1 and boots.are_numbered(ring.entries)
 
 // Returns false if the device lost an entry that it had room for, or one more severe than an entry
 // that it kept. That's a bug in the device, and a replay of such a dump can't be exact.
@@ -128,7 +129,8 @@ fn read_body(bytes: [u8], header: Header) -> Dump {
     counters.push(counter)
   }
 
-  entries = read_entries(bytes, header, events)
+  var entries = read_entries(bytes, header, events)
+  boots.number(edit entries)
   prove every event in 0..events.size {
     entries.count(entry => entry.event == event) == layout.retained(bytes, event)
   } by {

@@ -42,6 +42,12 @@ test "a dump's entries come out in write order, with exact counts" {
   expect dump.encode(2) == sealed(body())
 }
 
+test "boots are numbered in write order, and not in the order of the slots" {
+  writes = [5, 9, 0, 7, 6].map(seconds => (seconds, fixtures.Event.tick))
+  dump = decode(fixtures.dump_after(6, writes).encode(each(0..6)))
+  expect dump.ring.entries.map(entry => Int(entry.boot)) == [1, 1, 2, 2, 3]
+}
+
 test "each kind of damage has its reason" {
   expect decode("hello") fails Problem.not_a_dump
   expect decode(with_byte(4, 2)) fails Problem.unknown_version(2)
@@ -90,7 +96,7 @@ test "a dump reads back as it was written" (
     written.write(Entry { time, event: u16(Int(severity)), severity, value })
   }
 
-  dump = Dump { events, ring: written }
+  dump = fixtures.dump_of(events, written)
   expect decode(dump.encode(oldest % written.capacity)) == dump
 }
 

@@ -1,4 +1,5 @@
 // Small dumps for the tests of the viewer.
+import ./boots
 import ./dump { Dump, EventType }
 import ./entry { Entry, Severity }
 import ./ring { Ring }
@@ -9,6 +10,14 @@ pub table Event | severity: Severity {
   battery_low   | :warning
   brownout      | :fault
   watchdog      | :fault
+}
+
+// Returns the dump of a device's ring, with its boots numbered as they are when a dump is read.
+pub fn dump_of(events: [EventType], device: Ring) -> Dump {
+  var entries = copy device.entries
+  boots.number(edit entries)
+  counters = device.tallies.map(tally => tally.written)
+  Dump { events, ring: Ring.restore(device.capacity, entries, counters) }
 }
 
 // Each write is a time in seconds and an event. Its value is its position among the writes.
@@ -24,7 +33,7 @@ pub fn dump_after(capacity: Size, writes: [(Int, Event)]) -> Dump {
   }
 
   events = Event.all.map(event => EventType { name: event.name, severity: event.severity })
-  Dump { events, ring: device }
+  dump_of(events, device)
 }
 
 // Eight writes to six slots, which lose the first two ticks.
