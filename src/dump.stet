@@ -6,7 +6,7 @@ import cursor { Cursor }
 import ./boots
 import ./counter { Counter }
 import ./drop_rule { after_writes, may_have_lost }
-import ./entry { Entry, Severity }
+import ./entry { Boot, Entry, Severity }
 import ./layout
 import ./ring { Ring }
 
@@ -24,6 +24,9 @@ pub data EventType { name: Name, severity: Severity }
 
 pub data Dump { events: List<EventType>, ring: Ring }
   where events.size == ring.tallies.size and ring.capacity >= 1 and boots.are_numbered(ring.entries)
+
+// An empty dump counts as one boot.
+pub fn Dump.last_boot(self) -> Boot { @ring.entries.last()?.boot else 1 }
 
 // Returns false if the device lost an entry that it had room for, or one more severe than an entry
 // that it kept. That's a bug in the device, and a replay of such a dump can't be exact.

@@ -49,3 +49,32 @@ pub fn small_dump() -> Dump {
     (4001, :tick),
   ])
 }
+
+// Nine entries from three boots, with nothing lost. Each one's value is its number, from 1.
+pub fn three_boots() -> Dump {
+  events = [
+    EventType { name: "tick", severity: :debug },
+    EventType { name: "start", severity: :info },
+    EventType { name: "stall", severity: :warning },
+    EventType { name: "brownout", severity: :fault },
+  ]
+  (tick, start, stall, brownout) = (0, 1, 2, 3)
+  writes = [
+    (0, start),
+    (30, tick),
+    (58, brownout),
+    (0, start),
+    (90, stall),
+    (120, brownout),
+    (0, start),
+    (29, tick),
+    (59, tick),
+  ]
+  var device = Ring.new(16, events.size)
+  for at, (minutes, event) in writes {
+    severity = events[event].severity
+    device.write(Entry { time: minutes * 60_000, event: u16(event), severity, value: u32(at + 1) })
+  }
+
+  dump_of(events, device)
+}

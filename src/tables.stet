@@ -7,12 +7,13 @@ import ./app { App }
 import ./clock
 import ./entry { Severity }
 
-const entry_columns = [
-  ui.TableColumn { title: "Time", width: :fit, align: :right },
-  ui.TableColumn { title: "Severity", width: :fixed(8) },
-  ui.TableColumn { title: "Event" },
-  ui.TableColumn { title: "Value", width: :fixed(10), align: :right },
-]
+table EntryColumn | title: Str | width: ui.Length | align: ui.Align {
+  boot            | "Boot"     | :fit             | :right
+  time            | "Time"     | :fit             | :right
+  severity        | "Severity" | :fixed(8)        | :left
+  event           | "Event"    | :fill            | :left
+  value           | "Value"    | :fixed(10)       | :right
+}
 
 table SummaryColumn | title: Str  | align: ui.Align {
   event             | "Event"     | :left
@@ -37,20 +38,26 @@ pub fn entries(edit app: App) {
   if count == 0 { return notice("No retained entry matches the filter.") }
 
   query = fuzzy.query(app.filter)
+  columns = EntryColumn.all.filter(column => column != :boot or app.dump.value.last_boot() > 1)
   selected = ui.table_list(
     "entries",
-    entry_columns,
+    columns.map(column => ui.TableColumn {
+      title: column.title,
+      width: column.width,
+      align: column.align,
+    }),
     count,
     app.selected,
     takes_focus: false,
     (row, column) => {
       entry = app.rows.value[row]
       style = style_of(entry.severity)
-      match column {
-        0 => ui.label(clock.format(entry.time), style: style, align: :right)
-        1 => ui.label(entry.severity.name, style: style)
-        2 => name_cell(app.dump.events[entry.event].name, query, style)
-        else => ui.label("{entry.value}", style: style, align: :right)
+      match columns[column] {
+        :boot => ui.label("{entry.boot}", style: style, align: :right)
+        :time => ui.label(clock.format(entry.time), style: style, align: :right)
+        :severity => ui.label(entry.severity.name, style: style)
+        :event => name_cell(app.dump.events[entry.event].name, query, style)
+        :value => ui.label("{entry.value}", style: style, align: :right)
       }
     },
   )

@@ -1,7 +1,7 @@
 // A Session runs the view with no terminal.
 import ./counter { Counter }
 import ./dump { Dump }
-import ./fixtures { dump_after, small_dump }
+import ./fixtures { dump_after, small_dump, three_boots }
 import ./ring { Ring }
 
 const up = "\x1b[A"
@@ -17,7 +17,7 @@ fn render(edit session: ui.Session, edit app: App) -> tui.Frame {
 
 // Draws a frame after each group of keys, and returns the last.
 fn frame_after(groups: [Str], dump: Dump) -> tui.Frame {
-  var app = App.new("pump.ring", dump), session = ui.Session.new((80, 14))
+  var app = App.new("pump.ring", dump), session = ui.Session.new((80, 16))
   var frame = render(edit session, edit app)
   for keys in groups {
     session.send_keys(keys)
@@ -276,6 +276,40 @@ test "only a ring that's no larger than the device's can be replayed" {
     == ["Replay with: {typed}", "Type a number from 1 to 6."]
 }
 
+test "a dump with several boots has a Boot column" {
+  expect screen_after([], three_boots())[1..11] == [
+    "Boot Time Severity Event Value",
+    "1 0d 00:00:00.000 info start 1",
+    "1 0d 00:30:00.000 debug tick 2",
+    "1 0d 00:58:00.000 fault brownout 3",
+    "2 0d 00:00:00.000 info start 4",
+    "2 0d 01:30:00.000 warning stall 5",
+    "2 0d 02:00:00.000 fault brownout 6",
+    "3 0d 00:00:00.000 info start 7",
+    "3 0d 00:29:00.000 debug tick 8",
+    "3 0d 00:59:00.000 debug tick 9",
+  ]
+}
+
+test "a dump whose clock never goes back has no Boot column" {
+  expect screen_after([])[1] == "Time Severity Event Value"
+  expect screen_after([], dump_after(4, [(7, :tick), (7, :tick)]))[1] == "Time Severity Event Value"
+}
+
+// Returns the boot and the number of each entry that's shown of `three_boots`.
+fn boots_after(groups: [Str]) -> List<Text> {
+  rows = screen_after(groups, three_boots()).filter(line => line.contains(" 0d "))
+  rows.map(row => "b{row.cut(' ').0} {row.cut_last(' ').1 else panic("it has a value")}")
+}
+
+test "entries keep their boots, even if the times that are shown go forward" {
+  expect boots_after(["/brwn"]) == ["b1 3", "b2 6"]
+  expect boots_after(["/tick"]) == ["b1 2", "b3 8", "b3 9"]
+  expect boots_after(["/stall"]) == ["b2 5"]
+  expect boots_after(["r6\r"]) == ["b1 1", "b1 3", "b2 4", "b2 5", "b2 6", "b3 7"]
+  expect boots_after(["r6\r", "r2\r"]) == ["b1 3", "b2 6"]
+}
+
 const any_keys = [
   "/",
   "r",
@@ -323,15 +357,21 @@ fn positions_kept(writes: [fixtures.Event], slots: Size) -> List<Size> {
 }
 
 // The lines that a device with `slots` would show of its own ring: the entries, then the summary's
-// rows in the order of the table of events, then the totals.
+// rows in the order of the table of events, then the totals. `restarts` has the positions of the
+// writes at which the dump's clock goes back.
 fn plain_lines(
   writes: [fixtures.Event],
+  restarts: [Size],
   slots: Size,
   filter: Str,
 ) -> (List<Text>, List<Text>, Text) {
   kept = positions_kept(writes, slots).filter(at => writes[at].name.starts_with(filter))
-  entries =
-    kept.map(at => "0d 00:00:0{at % 3}.000 {writes[at].severity.name} {writes[at].name} {at}")
+  entries = kept.map(at => {
+    fields = "0d 00:00:0{at % 3}.000 {writes[at].severity.name} {writes[at].name} {at}"
+    boot = 1 + restarts.count(restart => restart <= at)
+    if restarts.is_empty() { fields } else { "{boot} {fields}" }
+  })
+
   counts = fixtures.Event.all.filter(event => event.name.starts_with(filter)).map(event => {
     written = writes.count(other => other == event)
     retained = kept.count(at => writes[at] == event)
@@ -351,6 +391,10 @@ test "after any filters and replays, both pages show what a plain device would h
 ) {
   device_slots = 5
   dump = dump_after(device_slots, List.filled_by(writes.size, at => (at % 3, writes[at])))
+  dumped = positions_kept(writes, device_slots)
+  restarts = dumped.filter(
+    at => dumped.last_where(other => other < at) is some(before) and at % 3 < before % 3
+  )
   var slots = device_slots, filter = ""
   var app = App.new("pump.ring", dump), session = ui.Session.new((80, 14))
   for command in commands {
@@ -379,10 +423,10 @@ test "after any filters and replays, both pages show what a plain device would h
       }
     }
 
-    (entries, counts, totals) = plain_lines(writes, slots, filter)
+    (entries, counts, totals) = plain_lines(writes, restarts, slots, filter)
     session.send_keys(keys)
     entries_page = lines_of(render(edit session, edit app))
-    expect entries_page.filter(line => line.starts_with("0d")) == entries
+    expect entries_page.filter(line => line.contains("0d ")) == entries
     expect entries_page.any(line => line.ends_with(totals))
 
     session.send_keys("\t")
