@@ -310,6 +310,35 @@ test "entries keep their boots, even if the times that are shown go forward" {
   expect boots_after(["r6\r", "r2\r"]) == ["b1 3", "b2 6"]
 }
 
+// Returns the number of the entry that's selected in `three_boots`.
+fn entry_after(groups: [Str]) -> Int {
+  row = selection_after(groups, three_boots())
+  row.words().last()?.to_int() else panic("no entry is selected")
+}
+
+test "t stays in the selected entry's boot" {
+  expect entry_after([]) == 9
+  expect entry_after(["t00:30\r"]) == 8
+  expect entry_after(["t00:30\r", "t02:00\r"]) == 9
+}
+
+test "a replay selects the nearest row of the chosen entry's boot" {
+  expect entry_after(["r6\r"]) == 7
+  expect entry_after(["r6\r", "r2\r"]) == 6
+}
+
+test "if the chosen entry's boot has no rows, the last row before it is selected" {
+  expect entry_after(["/brwn"]) == 6
+  expect entry_after(["/brwn", escape]) == 9
+  expect entry_after([up.repeat(4)]) == 5
+  expect entry_after([up.repeat(4), "/tick"]) == 2
+}
+
+test "if no row comes before it either, the first row after it is selected" {
+  dump = dump_after(4, [(50, :tick), (1, :brownout), (50, :brownout)])
+  expect selection_after([home, "/brwn"], dump) == "2 0d 00:00:01.000 fault brownout 1"
+}
+
 const any_keys = [
   "/",
   "r",
