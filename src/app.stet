@@ -74,9 +74,14 @@ pub type App {
 
   claim @selected < max(@rows.value.size, 1)
   claim if @hidden_choice is some(choice) {
-    choice.find(@rows.value) is none
-      and @selected == timeline.nearest(@rows.value, choice.entry.time)
+    choice.find(@rows.value) is none and timeline.is_stand_in(@rows.value, @selected, choice.entry)
   }
+
+  // No filter or replay takes the user out of the chosen entry's boot while that has a row.
+  claim if @hidden_choice is some(choice)
+      and @rows.value.any(row => row.boot == choice.entry.boot) {
+        @rows.value[@selected].boot == choice.entry.boot
+      }
 
   // The user's choice of entry is kept by everything but a move, or an answer at a prompt.
   claim every pub method except [select, step_later, step_earlier, accept_prompt] {
@@ -225,6 +230,11 @@ pub fn App.accept_prompt(edit self) {
   claim @keeps_choice_of(old self)
     or old @prompt == :time
     or (old @prompt == :filter and old @page == :entries)
+
+  // Going to a time doesn't take the user out of the selected entry's boot.
+  claim if old @prompt == :time {
+    @rows.value.get(@selected)?.boot == (old @rows.value).get(old @selected)?.boot
+  }
 
   prompt = @prompt else return
   match prompt {

@@ -67,7 +67,10 @@ test "a hidden entry gives way to the one nearest in time, and comes back" {
   expect app.selected == 1
 }
 
-type Action = select(u8) | filter(Event) | replay(u8) | back
+// With so few times, the clock often goes back or stands still, and rows are often equally near.
+type Second = Int where 0 <= it <= 4
+
+type Action = select(u8) | filter(Event) | replay(u8) | back | go_to(Second)
 type Actions = List<Action> where it.size <= 8
 type Writes = List<(Bool, Event)> where it.size <= 12
 
@@ -77,7 +80,14 @@ fn App.act(edit self, action: Action) {
     :filter(event) => @set_filter(event.name)
     :replay(slots) => @replay(1 + slots % @dump.ring.capacity)
     :back => @go_back()
+    :go_to(second) => @go_to("0:00:0{second}")
   }
+}
+
+fn App.go_to(edit self, typed: Str) {
+  @open_prompt(:time)
+  @set_typed(typed)
+  @accept_prompt()
 }
 
 test "the same write is selected whether or not its entry has identical copies" (
@@ -90,5 +100,50 @@ test "the same write is selected whether or not its entry has identical copies" 
     apart.act(action)
     alike.act(action)
     expect alike.selected == apart.selected
+  }
+}
+
+// The plain versions below never look at an entry's `boot`. Its value is its place in write order.
+fn plain_boot(dump: Dump, of: Entry) -> Int {
+  entries = dump.ring.entries.filter(entry => entry.value <= of.value)
+  var boot = 1
+  for at in 1..entries.size { boot += Int(entries[at].time < entries[at - 1].time) }
+  boot
+}
+
+fn plain_nearest(app: App, boot: Int, time: Int) -> Entry? {
+  in_boot = app.rows.value.filter(row => plain_boot(app.dump.value, row) == boot)
+  in_boot.sorted_by(row => ((row.time - time).abs(), row.value)).first()
+}
+
+fn plain_selection(app: App, chosen: Entry) -> Entry? {
+  rows = app.rows.value
+  if rows.has(chosen) { return chosen }
+  if plain_nearest(app, plain_boot(app.dump.value, chosen), chosen.time) is some(row) { return row }
+  if rows.last_where(row => row.value < chosen.value) is some(row) { return row }
+  rows.first_where(row => row.value > chosen.value)
+}
+
+type TimedWrites = List<(Second, Event)> where 1 <= it.size <= 12
+
+test "whatever the clock did, the selection is the one that a plain viewer would make" (
+  writes: TimedWrites,
+  actions: Actions,
+) {
+  dump = dump_after(8, writes.map(((second, event)) => (Int(second), event)))
+  var app = App.new("boots.ring", dump), chosen = dump.ring.entries[dump.ring.entries.size - 1]
+  for action in actions {
+    if plain_selection(app, chosen) is some(selected) {
+      chosen = match action {
+        :select(row) => app.rows.value[row % app.rows.value.size]
+        :go_to(second) =>
+          plain_nearest(app, plain_boot(dump, selected), second * 1000) else panic("it has a row")
+        :filter(_) | :replay(_) | :back => chosen
+      }
+    }
+
+    app.act(action)
+    expect app.rows.value.get(app.selected) == plain_selection(app, chosen)
+    expect app.rows.value.all(row => row.boot == plain_boot(dump, row))
   }
 }

@@ -47,6 +47,26 @@ pub fn earlier(rows: [Entry], from: Size, step: Step) -> Size {
   rows[..from].find_last_where(row => is_a_step_away(row, rows[from], step)) else 0
 }
 
+// The row at `at` is the first of those in this boot that are closest to this time.
+pub spec fn is_nearest(rows: [Entry], at: Int, boot: Int, time: Int) -> Bool {
+  0 <= at < rows.size and rows[at].boot == boot and every other, row in rows {
+    row.boot != boot
+      or (rows[at].time - time).abs() < (row.time - time).abs()
+      or ((rows[at].time - time).abs() == (row.time - time).abs() and at <= other)
+  }
+}
+
+// The row at `at` is the nearest in the hidden entry's boot. If that has no rows, it's the last row
+// of an earlier boot, or else the first row.
+pub spec fn is_stand_in(rows: [Entry], at: Int, hidden: Entry) -> Bool {
+  if rows.any(row => row.boot == hidden.boot) {
+    is_nearest(rows, at, hidden.boot, hidden.time)
+  } else {
+    (at == 0 or (0 < at < rows.size and rows[at].boot < hidden.boot))
+      and every later in at + 1..rows.size { rows[later].boot > hidden.boot }
+  }
+}
+
 // Returns the first of the rows that are closest to this time, or 0 if there are no rows.
 pub fn nearest(rows: [Entry], time: Time) -> Size {
   claim result < rows.size or result == 0
