@@ -140,7 +140,7 @@ fn App.show(edit self, take ring: Frozen<Ring>, filter: Str) {
   rows = search.entries_of(ring.value, events)
   if @choice() is some(choice) {
     found = choice.find(rows)
-    @selected = found else timeline.nearest(rows, choice.entry.time)
+    @selected = found else timeline.stand_in(rows, choice.entry)
     @hidden_choice = if found is none { choice } else { none }
   }
 
@@ -248,11 +248,13 @@ pub fn App.accept_prompt(edit self) {
 }
 
 fn App.go_to_typed_time(edit self) {
-  if clock.parse(@typed, @rows.value.get(@selected)?.time else 0) is some(time) {
-    @select(timeline.nearest(@rows.value, time))
-  } else {
+  time = clock.parse(@typed, @rows.value.get(@selected)?.time else 0) else {
     @complaint = "Type a time such as 2d 03:15:20."
+    return
   }
+
+  boot = @rows.value.get(@selected)?.boot else return
+  @select(timeline.nearest(@rows.value, boot, time) else panic("the selected row is in its boot"))
 }
 
 // A larger ring would have kept entries that the dump doesn't have, so it can't be replayed.

@@ -51,7 +51,7 @@ test "the selection stays on its entry among identical ones" {
   expect app.selected == boot * 2
 }
 
-test "a hidden entry gives way to the one nearest in time, and comes back" {
+test "a hidden entry gives way to the nearest in its boot, and comes back" {
   writes: List<(Int, Event)> = [
     (50, :brownout),
     (9, :tick),

@@ -1,6 +1,6 @@
 // Finds rows by their times. The rows are in write order, and the clock can go back, so their times
 // may not be sorted.
-import ./entry { Entry, Time }
+import ./entry { Boot, Entry, Time }
 
 // How far one key press moves, from the shortest to the longest.
 pub table Step | ms: Int    | title: Str {
@@ -67,11 +67,19 @@ pub spec fn is_stand_in(rows: [Entry], at: Int, hidden: Entry) -> Bool {
   }
 }
 
-// Returns the first of the rows that are closest to this time, or 0 if there are no rows.
-pub fn nearest(rows: [Entry], time: Time) -> Size {
-  claim result < rows.size or result == 0
-  claim every row in rows { (rows[result].time - time).abs() <= (row.time - time).abs() }
-  claim every row in rows[..result] { (rows[result].time - time).abs() < (row.time - time).abs() }
+// Returns none if this boot has no rows. Times in different boots can't be compared.
+pub fn nearest(rows: [Entry], boot: Boot, time: Time) -> Size? {
+  claim (result is not none) == rows.any(row => row.boot == boot)
+  claim if result is some(at) { is_nearest(rows, at, boot, time) }
 
-  rows.find_min_by(row => (row.time - time).abs()) else 0
+  best = try rows.find_min_by(row => (row.boot != boot, (row.time - time).abs()))
+  if rows[best].boot == boot { best } else { none }
+}
+
+// Returns the row to select while an entry is hidden, or 0 if there are no rows.
+pub fn stand_in(rows: [Entry], hidden: Entry) -> Size {
+  claim is_stand_in(rows, result, hidden)
+
+  if nearest(rows, hidden.boot, hidden.time) is some(at) { return at }
+  rows.find_last_where(row => row.boot < hidden.boot) else 0
 }

@@ -1,3 +1,5 @@
+import ./boots
+
 fn rows_at(seconds: [Int]) -> List<Entry> {
   seconds.map(second => Entry { time: second * 1000, event: 0, severity: :info })
 }
@@ -17,7 +19,15 @@ test "a step doesn't skip over a restart of the clock" {
 
 test "the nearest row is found among unsorted times, and the first wins a tie" {
   rows = rows_at([50, 10, 30, 30])
-  expect nearest(rows, 0) == 1 and nearest(rows, 31_000) == 2 and nearest(rows, 40_000) == 0
+  expect nearest(rows, 1, 0) == 1 and nearest(rows, 1, 31_000) == 2
+  expect nearest(rows, 1, 40_000) == 0
+}
+
+test "a nearer row of another boot is passed over" {
+  var rows = rows_at([50, 10, 30, 30])
+  boots.number(edit rows)
+  expect nearest(rows, 1, 10_000) == 0 and nearest(rows, 2, 50_000) == 2
+  expect nearest(rows, 3, 0) is none
 }
 
 expect Step.day.next() == :second
