@@ -7,7 +7,7 @@ import ./clock
 import ./counter { Counter }
 import ./drop_rule { after_writes }
 import ./dump { Dump }
-import ./entry { Entry }
+import ./entry { Boot, Entry, Time }
 import ./ring { Ring }
 import ./search
 import ./summary { Totals }
@@ -231,9 +231,10 @@ pub fn App.accept_prompt(edit self) {
     or old @prompt == :time
     or (old @prompt == :filter and old @page == :entries)
 
-  // Going to a time doesn't take the user out of the selected entry's boot.
+  // Going to a time leaves the selected entry's boot only for one that the user names.
   claim if old @prompt == :time {
-    @rows.value.get(@selected)?.boot == (old @rows.value).get(old @selected)?.boot
+    @selected_boot() == (old self).selected_boot()
+      or @selected_boot() == clock.cut_boot(old @typed).0?.to_int()
   }
 
   prompt = @prompt else return
@@ -248,13 +249,29 @@ pub fn App.accept_prompt(edit self) {
 }
 
 fn App.go_to_typed_time(edit self) {
-  time = clock.parse(@typed, @rows.value.get(@selected)?.time else 0) else {
+  (typed_boot, typed_time) = clock.cut_boot(@typed)
+  near = if typed_boot is none { @rows.value.get(@selected)?.time else 0 } else { 0 }
+  time = clock.parse(typed_time, near) else {
     @complaint = "Type a time such as 2d 03:15:20."
     return
   }
 
-  boot = @rows.value.get(@selected)?.boot else return
-  @select(timeline.nearest(@rows.value, boot, time) else panic("the selected row is in its boot"))
+  last_boot = @dump.value.last_boot()
+  if typed_boot is none {
+    if @rows.value.get(@selected)?.boot is some(boot) { @go_to(boot, time) }
+  } else if typed_boot?.to_int() is some(boot) and 1 <= boot <= last_boot {
+    @go_to(boot, time)
+  } else {
+    @complaint = "Type a boot from 1 to {last_boot}."
+  }
+}
+
+fn App.go_to(edit self, boot: Boot, time: Time) {
+  if timeline.nearest(@rows.value, boot, time) is some(row) {
+    @select(row)
+  } else {
+    @complaint = "Boot {boot} has no entries shown."
+  }
 }
 
 // A larger ring would have kept entries that the dump doesn't have, so it can't be replayed.

@@ -69,8 +69,16 @@ test "a hidden entry gives way to the nearest in its boot, and comes back" {
 
 // With so few times, the clock often goes back or stands still, and rows are often equally near.
 type Second = Int where 0 <= it <= 4
+type TypedBoot = Int where 0 <= it <= 5
 
-type Action = select(u8) | filter(Event) | replay(u8) | back | go_to(Second)
+type Action =
+  | select(u8)
+  | filter(Event)
+  | replay(u8)
+  | back
+  | go_to(Second)
+  | go_to_boot(TypedBoot, Second)
+
 type Actions = List<Action> where it.size <= 8
 type Writes = List<(Bool, Event)> where it.size <= 12
 
@@ -80,11 +88,12 @@ fn App.act(edit self, action: Action) {
     :filter(event) => @set_filter(event.name)
     :replay(slots) => @replay(1 + slots % @dump.ring.capacity)
     :back => @go_back()
-    :go_to(second) => @go_to("0:00:0{second}")
+    :go_to(second) => @enter_time("0:00:0{second}")
+    :go_to_boot(boot, second) => @enter_time("b{boot} 0:00:0{second}")
   }
 }
 
-fn App.go_to(edit self, typed: Str) {
+fn App.enter_time(edit self, typed: Str) {
   @open_prompt(:time)
   @set_typed(typed)
   @accept_prompt()
@@ -138,6 +147,7 @@ test "whatever the clock did, the selection is the one that a plain viewer would
         :select(row) => app.rows.value[row % app.rows.value.size]
         :go_to(second) =>
           plain_nearest(app, plain_boot(dump, selected), second * 1000) else panic("it has a row")
+        :go_to_boot(boot, second) => plain_nearest(app, boot, second * 1000) else chosen
         :filter(_) | :replay(_) | :back => chosen
       }
     }

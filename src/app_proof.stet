@@ -15,6 +15,8 @@ spec fn App.keeps_choice_of(self, earlier: App) -> Bool {
   earlier.choice() is none or @choice() == earlier.choice()
 }
 
+spec fn App.selected_boot(self) -> Int? { @rows.value.get(@selected)?.boot }
+
 // Adds up the summary's "More lost" column, for the first `events` event types.
 spec fn extra_losses(ring: Ring, device: Ring, events: Int) -> Int {
   require 0 <= events <= min(ring.tallies.size, device.tallies.size)

@@ -11,6 +11,14 @@ pub fn format(ms: Time) -> Text {
   "{seconds / 86_400}d {hours}:{minutes}:{(seconds % 60).zero_pad(2)}.{(ms % 1000).zero_pad(3)}"
 }
 
+// Splits "b2 1d 03:15" into the digits of its boot, if it names one, and its time.
+pub fn cut_boot(typed: Str) -> (Str?, Str) {
+  (word, rest) = typed.trim().cut(' ')
+  digits = word.trim_prefix("b")
+  is_boot = word.starts_with("b") and not digits.is_empty() and digits.bytes.all(c => c.is_digit())
+  if is_boot { (digits, rest else "") } else { (none, typed) }
+}
+
 // Reads "2d 03:04:05.678", "2d 3:04" or "2d". A time with no day is on the same day as `near`.
 pub fn parse(typed: Str, near: Time) -> Time? {
   (before, after) = typed.trim().cut('d')

@@ -28,3 +28,11 @@ test "what isn't a time on the clock is refused" {
 test "a time can be typed as it's shown" (time: Time, near: Time) {
   expect parse(format(time), near) == time
 }
+
+expect cut_boot(" b12 1d 03:15 ") == ("12", "1d 03:15")
+expect cut_boot("b2") == ("2", "")
+
+test "only b and a number, as a word of its own, names a boot" {
+  typed = each("", "1d 03:15", "2 03:15", "b 03:15", "bx 03:15", "b-1 03:15", "bb2 03:15", "b21d")
+  expect cut_boot(typed) == (none, typed)
+}

@@ -68,7 +68,7 @@ fn prompt_line(edit app: App, prompt: Prompt) {
   ui.row(gap: 1, () => {
     ui.label(prompt.label, style: Style { bold: true })
     var typed = copy app.typed
-    is_entered = ui.text_input(prompt.name, edit typed, placeholder: prompt.placeholder)
+    is_entered = ui.text_input(prompt.name, edit typed, placeholder: placeholder(app, prompt))
     if typed != app.typed { app.set_typed(typed) }
     if is_entered { app.accept_prompt() }
   })
@@ -80,6 +80,11 @@ fn prompt_line(edit app: App, prompt: Prompt) {
   } else {
     ui.label(app.complaint, style: Style { color: :red })
   }
+}
+
+fn placeholder(app: App, prompt: Prompt) -> Text {
+  has_boots = prompt is :time and app.dump.value.last_boot() > 1
+  "{prompt.placeholder}{if has_boots { ", or b2 1d 03:15 in boot 2" } else { "" }}"
 }
 
 fn key_hints(hints: List<(Str, Text)>) {

@@ -339,6 +339,62 @@ test "if no row comes before it either, the first row after it is selected" {
   expect selection_after([home, "/brwn"], dump) == "2 0d 00:00:01.000 fault brownout 1"
 }
 
+test "a time that names a boot goes to that boot's nearest row, and t then stays there" {
+  expect entry_after(["tb2 01:00\r"]) == 5
+  expect entry_after(["tb2 01:00\r", "t00:45\r"]) == 4
+  expect screen_after(["tb1 0:01:30\r"]) == screen_after(["t0:01:30\r"])
+}
+
+test "t stays in the boot of the row that's selected in place of a hidden entry" {
+  expect entry_after(["r2\r", "t00:58\r"]) == 6
+}
+
+test "a time with a boot and no day is on day 0" {
+  days = dump_after(6, [(60, :tick), (86_460, :tick), (60, :tick), (86_460, :tick)])
+  expect selection_after(["tb1 0:01\r"], days) == "1 0d 00:01:00.000 debug tick 0"
+  expect selection_after(["tb2 0:01\r"], days) == "2 0d 00:01:00.000 debug tick 2"
+  expect selection_after(["tb1 1d 0:01\r"], days) == "1 1d 00:01:00.000 debug tick 1"
+  expect selection_after(["t0:01\r"], days) == "2 1d 00:01:00.000 debug tick 3"
+}
+
+test "t's hint shows how to name a boot, if there's more than one" {
+  expect screen_after(["t"]).has("Go to: 2d 03:15, or 03:15:20 on this day")
+  expect screen_after(["t"], three_boots())
+    .has("Go to: 2d 03:15, or 03:15:20 on this day, or b2 1d 03:15 in boot 2")
+  expect screen_after(["r"], three_boots()).has("Replay with: a number of slots")
+}
+
+test "a boot that the dump doesn't have is refused" {
+  typed = each("b4 00:10", "b0 00:10", "b99999999999999999999 00:10")
+  expect screen_after(["t{typed}\r"], three_boots()).last_items(2)
+    == ["Go to: {typed}", "Type a boot from 1 to 3."]
+  expect entry_after(["t{typed}\r"]) == 9
+  expect screen_after(["t{typed}\r"]).last() == "Type a boot from 1 to 1."
+}
+
+test "a boot that has no rows is refused" {
+  expect screen_after(["/brwn\r", "tb3 00:10\r"], three_boots()).last_items(2)
+    == ["Go to: b3 00:10", "Boot 3 has no entries shown."]
+  expect entry_after(["/brwn\r", "tb3 00:10\r"]) == 6
+  expect screen_after(["/zz\r", "tb2 00:10\r"], three_boots()).last()
+    == "Boot 2 has no entries shown."
+  expect screen_after(["tb1 00:10\r"], dump_after(4, [])).last() == "Boot 1 has no entries shown."
+}
+
+test "a refused boot leaves a hidden choice to come back" {
+  typed = each("b3 00:10", "b4 00:10")
+  expect entry_after(["r2\r", "t{typed}\r", escape, escape]) == 9
+}
+
+test "a boot needs a time after it" {
+  typed = each("b2", "b2 noon", "b201:00", "boot 01:00")
+  expect screen_after(["t{typed}\r"], three_boots()).last() == "Type a time such as 2d 03:15:20."
+}
+
+test "with no rows, a time that names no boot just closes the prompt" {
+  expect screen_after(["/zz\r", "t00:10\r"]) == screen_after(["/zz\r"])
+}
+
 const any_keys = [
   "/",
   "r",
@@ -349,6 +405,7 @@ const any_keys = [
   "b",
   "2",
   "1d",
+  "tb2 1d\r",
   "\r",
   "\t",
   "\x7f",
