@@ -3,6 +3,7 @@ part app_proof
 
 import extra/tui
 import ./anchor { Anchor }
+import ./boots
 import ./clock
 import ./counter { Counter }
 import ./drop_rule { after_writes }
@@ -267,6 +268,12 @@ fn App.go_to_typed_time(edit self) {
 }
 
 fn App.go_to(edit self, boot: Boot, time: Time) {
+  claim if @rows.value.any(row => row.boot == boot) {
+    timeline.is_nearest(@rows.value, @selected, boot, time)
+  } else {
+    @selected == old @selected and @hidden_choice == old @hidden_choice
+  }
+
   if timeline.nearest(@rows.value, boot, time) is some(row) {
     @select(row)
   } else {

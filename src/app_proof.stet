@@ -17,6 +17,16 @@ spec fn App.keeps_choice_of(self, earlier: App) -> Bool {
 
 spec fn App.selected_boot(self) -> Int? { @rows.value.get(@selected)?.boot }
 
+// Whatever a filter or a replay hides, each row has the boot that it has in the whole dump. The
+// rows of earlier boots are just those that were written before this boot's entries.
+pub proof fn rows_keep_their_boots(app: App) {
+  claim every row in app.rows.value { app.dump.ring.entries.has(row) }
+  claim boots.are_in_order(app.rows.value)
+
+  boots.numbers_follow_write_order(app.dump.ring.entries)
+  drop_rule.kept_entries_keep_their_boots(app.dump.ring.entries, app.ring.capacity)
+}
+
 // Adds up the summary's "More lost" column, for the first `events` event types.
 spec fn extra_losses(ring: Ring, device: Ring, events: Int) -> Int {
   require 0 <= events <= min(ring.tallies.size, device.tallies.size)

@@ -14,9 +14,36 @@ pub fn number(edit entries: [Entry]) {
   claim every at, entry in entries { entry == Entry { ..(old entries)[at], boot: entry.boot } }
 
   var boot = 1, latest = 0
-  for edit entry in entries {
+  for at, edit entry in entries {
+    invariant are_numbered(entries[..at])
+    invariant if at == 0 {
+      boot == 1 and latest == 0
+    } else {
+      boot == entries[at - 1].boot and latest == entries[at - 1].time
+    }
+
     if entry.time < latest { boot += 1 }
     entry.boot = boot
     latest = entry.time
   }
+}
+
+// A later boot's entries all come after an earlier one's.
+pub spec fn are_in_order(entries: [Entry]) -> Bool {
+  every at in 0..entries.size {
+    every before in 0..at { entries[before].boot <= entries[at].boot }
+  }
+}
+
+pub proof fn numbers_follow_write_order(entries: [Entry]) {
+  require are_numbered(entries)
+  claim are_in_order(entries)
+
+  if not entries.is_empty() { numbers_follow_write_order(entries[..entries.size - 1]) }
+}
+
+pub proof fn steady_clock_has_one_boot(entries: [Entry]) {
+  require are_numbered(entries),
+    every at in 1..entries.size { entries[at - 1].time <= entries[at].time }
+  claim every entry in entries { entry.boot == 1 }
 }

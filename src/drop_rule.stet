@@ -1,4 +1,5 @@
 // The rule for what a full ring drops, in the terms that claims use. Nothing here is compiled.
+import ./boots
 import ./entry { Entry }
 
 // The entry at this position is the oldest of the lowest severity present.
@@ -66,6 +67,19 @@ pub proof fn lost_writes_dont_matter(writes: [Entry], larger: Int, smaller: Int)
 pub proof fn nothing_lost_with_room(writes: [Entry], capacity: Int) {
   require writes.size <= capacity
   claim after_writes([], writes, capacity) == writes
+}
+
+// What's kept is what was written, unchanged and in the same order of boots.
+pub proof fn kept_entries_keep_their_boots(writes: [Entry], capacity: Int) {
+  require boots.are_in_order(writes)
+
+  spec kept = after_writes([], writes, capacity)
+  claim every entry in kept { writes.has(entry) }
+  claim boots.are_in_order(kept)
+
+  if not writes.is_empty() {
+    kept_entries_keep_their_boots(writes[..writes.size - 1], capacity)
+  }
 }
 
 // Nothing is lost while there's room, or while something less severe is kept.
