@@ -3,6 +3,7 @@ import ./counter { Counter }
 import ./dump { Dump }
 import ./fixtures { dump_after, small_dump, three_boots }
 import ./ring { Ring }
+import ./sample
 
 const up = "\x1b[A"
 const down = "\x1b[B"
@@ -293,6 +294,7 @@ test "a dump with several boots has a Boot column" {
 
 test "a dump whose clock never goes back has no Boot column" {
   expect screen_after([])[1] == "Time Severity Event Value"
+  expect screen_after([], sample.dump())[1] == "Time Severity Event Value"
   expect screen_after([], dump_after(4, [(7, :tick), (7, :tick)]))[1] == "Time Severity Event Value"
 }
 

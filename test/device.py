@@ -1,7 +1,7 @@
 #!/usr/bin/env python3
 """Writes dumps from README.md's layout alone, and reads them back on the built viewer's screen.
 
-SLOTS sets the size of the large dump.
+SLOTS sets the size of the large dumps.
 """
 import collections
 import fcntl
@@ -57,7 +57,8 @@ class Viewer:
                 self.process.kill()
                 raise AssertionError(f"expected {texts}, but saw {words}")
             output += os.read(self.keyboard, 65536)
-            plain = re.sub(r"\x1b\[[0-9;?]*[A-Za-z]|┃", " ", output.decode(errors="replace"))
+            unstyled = re.sub(r"\x1b\[[0-9;]*m", "", output.decode(errors="replace"))
+            plain = re.sub(r"\x1b\[[0-9;?]*[A-Za-z]|┃", " ", unstyled)
             words = f" {' '.join(plain.split())} "
         print(f"{time.monotonic() - start:6.2f} s  {texts[0]}")
 
@@ -123,6 +124,23 @@ def check_a_large_dump():
     viewer.quit()
 
 
+def check_a_boot_for_every_entry():
+    count, latest = int(os.environ.get("SLOTS", 1_000_000)), 2**48 - 1
+    slots = b"".join(slot(latest - at, at % 2, at) for at in range(count))
+    events = [("brownout", 3, (count + 1) // 2), ("tick", 0, count // 2)]
+    save_dump("boots.ring", events, count, slots, count // 3)
+
+    viewer = Viewer("boots.ring")
+    viewer.press("", "Boot Time Severity Event Value", f"{count} 3257812d")
+    viewer.press(f"tb{count + 1} 00:10\r", f"Type a boot from 1 to {count}.")
+    viewer.press("\x15b500 00:10\r", "500 3257812d 05:31:50.156 debug tick 499")
+    viewer.press("/brwn\r", "499 3257812d 05:31:50.157 fault brownout 498")
+    viewer.press("tb500 00:10\r", "Boot 500 has no entries shown.")
+    viewer.press("\x15b1 00:10\r", "1 3257812d 05:31:50.655 fault brownout 0")
+    viewer.press("r1\r", f"{(count - 1) // 2 * 2 + 1} 3257812d")
+    viewer.quit()
+
+
 def check_the_sample():
     with open("sample.ring", "wb") as file:
         subprocess.run([PROGRAM, "--sample"], stdout=file, check=True)
@@ -133,4 +151,5 @@ def check_the_sample():
 
 check_against_a_plain_device()
 check_a_large_dump()
+check_a_boot_for_every_entry()
 check_the_sample()
