@@ -1,9 +1,9 @@
 // Names one entry, so that it can be found again when a filter or a replay has changed the rows.
 import ./entry { Entry }
 
-// Entries can be identical, as when each restart logs the same event at the same time. A filter
-// shows all of those or none, and a replay drops the oldest first, so they're told apart by
-// counting from the newest.
+// Entries can be identical, as when an event is logged twice in one millisecond. A filter shows all
+// of those or none, and a replay drops the oldest first, so they're told apart by counting from the
+// newest.
 pub data Anchor { entry: Entry, newer_copies: Size }
 
 pub fn Anchor.new(rows: [Entry], row: Size) -> Anchor {

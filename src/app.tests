@@ -7,13 +7,13 @@ fn without_values(numbered: Dump) -> Dump {
   Dump { ..numbered, ring: Ring.restore(numbered.ring.capacity, entries, counters) }
 }
 
-// Three boots, each logged alike since the clock restarts.
-fn dump_of_three_boots() -> Dump {
+// Three resets, each logged alike. They're in one boot unless the clock moves on between them.
+fn dump_of_three_resets(clock_moves: Bool) -> Dump {
   without_values(dump_after(6, [
     (0, :watchdog),
-    (5, :tick),
+    (if clock_moves { 5 } else { 0 }, :tick),
     (0, :watchdog),
-    (7, :tick),
+    (if clock_moves { 7 } else { 0 }, :tick),
     (0, :watchdog),
   ]))
 }
@@ -35,20 +35,20 @@ test "the selection stays on its entry among others with the same time" {
 }
 
 test "the selection stays on its entry among identical ones" {
-  var app = App.new("boots.ring", dump_of_three_boots())
-  boot = each(0..3)
-  app.select(boot * 2)
+  var app = App.new("resets.ring", dump_of_three_resets(each(true, false)))
+  reset = each(0..3)
+  app.select(reset * 2)
   app.set_filter("watch")
-  expect app.selected == boot
+  expect app.selected == reset
   app.set_filter("")
-  expect app.selected == boot * 2
+  expect app.selected == reset * 2
   app.replay(3)
-  expect app.selected == boot
+  expect app.selected == reset
 
-  // One slot keeps only the last boot, and the chosen one is found again afterward.
+  // One slot keeps only the last reset, and the chosen one is found again afterward.
   app.replay(1)
   app.go_back()
-  expect app.selected == boot * 2
+  expect app.selected == reset * 2
 }
 
 test "a hidden entry gives way to the nearest in its boot, and comes back" {
