@@ -15,8 +15,8 @@ None.
 8. No filter or replay changes which boot an entry belongs to.
 9. While the chosen entry's boot has a row, a filter or a replay selects a row of that boot. `t`
    leaves the selected entry's boot only for one that the user names.
-10. A dump whose clock never goes back has one boot. Nothing on the screen mentions boots, and they
-    make no difference to what a key selects, apart from a time that names a boot.
+10. A dump whose clock never goes back has one boot. Unless the user types a time that names a boot,
+    boots make no difference to how it's drawn or to what a key selects.
 
 ## Other rules
 - README.md's format is the device's, and each counter carries into a 32-bit count of its wraps.

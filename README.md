@@ -13,12 +13,23 @@ and lost, and what a smaller ring would have kept.
 | Tab | Switches between the entries and the summary |
 | Up, Down, Page Up, Page Down, Home, End | Move by rows |
 | Left, Right | Move by a step of time. `s` changes the step, from a second to a day |
-| `t` | Goes to a time, such as `1d 02:30` |
+| `t` | Goes to a time, such as `1d 02:30`, in the selected entry's boot. `b2 1d 02:30` goes to boot 2 |
 | `/` | Filters by part of an event's name, such as `brwn` for brownout |
 | `r` | Replays the writes into a ring with fewer slots, such as `128` |
 | `-`, `+` | Halve or double the replayed ring |
 | Esc | Clears the filter, or else ends the replay |
 | `q` | Quits |
+
+## Boots
+The device's clock restarts when it boots, so the viewer begins a new boot at each entry whose time
+is earlier than that of the entry before it in the dump. If there's more than one, a Boot column
+numbers them from 1. When a filter or a replay hides the entry that you chose, the selection stays in
+that entry's boot if it can, and otherwise goes to the last row before it, or else the first after.
+
+This can't see every restart:
+- A clock that was set back looks like a boot.
+- A restart is missed if the kept entries' times still go forward across it.
+- Boot 1 is only the oldest that the dump shows.
 
 ## The dump's format
 Numbers are unsigned and little-endian, and sizes are in bytes.
@@ -56,10 +67,16 @@ counter alone can't tell 5 writes from 65,541.
   of the dump. Given the event types that match the filter, its rows are all of their entries in
   that ring and no others, in order, and its totals are the sums of their counts. Typing a filter
   changes no count. A replay's count of further lost entries is the sum of each event type's.
-- The chosen entry stays selected if it's among the rows after a filter or a replay, and otherwise
-  the first of those nearest in time is selected. Only a move, going to a time, or accepting a
-  filter on the entries' page chooses another. Identical entries are told apart by counting from the
+- A decoded dump's boots are numbered as above, so a clock that never goes back has just one. Every
+  row has the boot that it has in the whole dump, whatever a filter or a replay hides.
+- The chosen entry stays selected if it's among the rows after a filter or a replay. Otherwise the
+  first of its boot's rows that are nearest in time is selected, or if its boot has none, the last
+  row before it, or else the first row after it. Only a move, going to a time, or accepting a filter
+  on the entries' page chooses another. Identical entries are told apart by counting from the
   newest, and it's only tested that this finds the same write.
+- Going to a time leaves the selected entry's boot only for the one that was typed. Given a boot and
+  a time, it selects the first of that boot's nearest rows, and stays put if the boot has no rows.
+  Getting the boot and the time from what was typed is only tested.
 - A step in time stops at the first row that's far enough, or at the end.
 
 The compiler also checks that the program only reads files. These proofs are about calls that
@@ -72,10 +89,12 @@ these are only tested:
 - Which event types match a filter, that all of them do when there's none, and that each is listed
   once. The rows and the totals rely on these, which are compared with a plain matcher. The
   summary's order is tested by examples.
-- Reading and showing times, the length of each step, and which number of slots a key asks for.
-- What each key does and all that's drawn, including the warning and the replay's banner. Both pages
-  are compared with a plain device after generated filters and replays.
+- Reading and showing times and boots, the refusals at a prompt, the length of each step, and which
+  number of slots a key asks for.
+- What each key does and all that's drawn, including the warning, the replay's banner and the Boot
+  column. Both pages are compared with a plain device after generated filters and replays, and the
+  selection with a plain viewer's on generated clocks.
 
-The tests include a dump of a million entries and 65,535 event types. At run time, a row that the
-screen selects is checked to exist, and the runtime lets the program read the dump that it's given,
-and write no file.
+The tests include a dump of a million entries and 65,535 event types, and one of a million boots. At
+run time, a row that the screen selects is checked to exist, and the runtime lets the program read
+the dump that it's given, and write no file.
