@@ -23,7 +23,6 @@ pub proof fn rows_keep_their_boots(app: App) {
   claim every row in app.rows.value { app.dump.ring.entries.has(row) }
   claim boots.are_in_order(app.rows.value)
 
-  boots.numbers_follow_write_order(app.dump.ring.entries)
   drop_rule.kept_entries_keep_their_boots(app.dump.ring.entries, app.ring.capacity)
 }
 

@@ -15,6 +15,7 @@ pub fn number(edit entries: [Entry]) {
 
   var boot = 1, latest = 0
   for at, edit entry in entries {
+    // The entries so far are done, and the variables are those of the last one.
     invariant are_numbered(entries[..at])
     invariant if at == 0 {
       boot == 1 and latest == 0
@@ -33,13 +34,6 @@ pub spec fn are_in_order(entries: [Entry]) -> Bool {
   every at in 0..entries.size {
     every before in 0..at { entries[before].boot <= entries[at].boot }
   }
-}
-
-pub proof fn numbers_follow_write_order(entries: [Entry]) {
-  require are_numbered(entries)
-  claim are_in_order(entries)
-
-  if not entries.is_empty() { numbers_follow_write_order(entries[..entries.size - 1]) }
 }
 
 pub proof fn steady_clock_has_one_boot(entries: [Entry]) {
