@@ -23,8 +23,9 @@ and lost, and what a smaller ring would have kept.
 ## Boots
 The device's clock restarts when it boots, so the viewer begins a new boot at each entry whose time
 is earlier than that of the entry before it in the dump. If there's more than one, a Boot column
-numbers them from 1. When a filter or a replay hides the entry that you chose, the selection stays in
-that entry's boot if it can, and otherwise goes to the last row before it, or else the first after.
+numbers them from 1. When a filter or a replay hides the entry that you chose, the selection stays
+in that entry's boot if it can. Otherwise it goes to the last row before it, or else the first one
+after it.
 
 This can't see every restart:
 - A clock that was set back looks like a boot.
