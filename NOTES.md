@@ -17,6 +17,13 @@ None.
    leaves the selected entry's boot only for one that the user names.
 10. A dump whose clock never goes back has one boot. Unless the user types a time that names a boot,
     boots make no difference to how it's drawn or to what a key selects.
+11. The viewer never calls the record complete where it isn't. If the device followed the drop rule,
+    no write of a severity was lost from its Complete from on, and the line under the entries names
+    the severity of every matching write that was lost after the selected entry. That holds in a
+    replay too.
+12. A ring of Slots needed loses nothing of that severity or above, and any smaller ring loses
+    something.
+13. Looking at Coverage changes no row, count or chosen entry.
 
 ## Other rules
 - README.md's format is the device's, and each counter carries into a 32-bit count of its wraps.
@@ -37,7 +44,7 @@ None.
   selected, or the first written of several. If its boot has no rows, it's the last row written
   before it, or if there's none, the first row written after it.
 - Enter at the filter's prompt chooses the selected entry, so clearing the filter then shows what
-  happened around it. On the summary, where no entry can be seen, it chooses none.
+  happened around it. On the summary or Coverage, where no entry can be seen, it chooses none.
 - Entries are never sorted by time. If the clock went back, a step counts the jump as distance.
 - `t` goes to the nearest in time of the rows in the selected entry's boot, or the first written of
   several. A time may begin with a boot and a space, as in `b2 01:00`, to go to that boot instead.
@@ -49,5 +56,21 @@ None.
 - The summary lists the most severe events first, or under a filter, the best matches. If it's short
   of room, it leaves out the column of wraps and then that of severities, and then it cuts names
   short with an ellipsis.
+- Coverage has a row for each severity, from fault down to debug. Its selection starts at fault, and
+  no filter, replay or change of page moves it.
+- Complete from is the first that applies of `start` (nothing lost), `unknown` (the dump has the
+  warning), `never` (nothing retained), and the time of the severity's first retained entry in write
+  order. That begins with its boot if the dump has more than one.
+- Counts in the billions fit whole on Coverage at 80 columns. If it's short of room, it cuts
+  Complete from short first, with an ellipsis.
+- Enter on a row of Coverage chooses the severity's first retained entry in the ring that's shown,
+  whatever Complete from reads, and even if the filter hides it. If there's none, it does nothing.
+- The line under the entries names a severity just when an event type of it matches the filter and
+  has lost entries, and it's complete from `unknown`, `never`, or an entry that was written after
+  the selected one, even one that the filter hides. While the chosen entry is hidden, the line is
+  about the row that's selected in its place. With no rows, there's no line.
+- A severity's name at `r`'s prompt, in lower case, replays with its Slots needed. If the device has
+  fewer, it's refused with "That needs 216,621 slots, and the device has 1,024." The prompt stays
+  open and nothing changes.
 - The exit code is 0 after q, 130 after Ctrl-C, 1 if the dump or the terminal can't be used, and 2
   for a wrong command line. `--sample` refuses to write to a terminal.
