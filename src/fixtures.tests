@@ -50,16 +50,33 @@ pub fn small_dump() -> Dump {
   ])
 }
 
-// Nine entries from three boots, with nothing lost. Each one's value is its number, from 1.
+const tick = 0
+const start = 1
+const stall = 2
+const brownout = 3
+const sag = 4
+
+// Each write is a time in minutes and a position in `events`. Its value is its number, from 1.
+fn numbered_dump(events: [EventType], capacity: Size, writes: [(Int, Int)]) -> Dump {
+  var device = Ring.new(capacity, events.size)
+  for at, (minutes, event) in writes {
+    severity = events[event].severity
+    device.write(Entry { time: minutes * 60_000, event: u16(event), severity, value: u32(at + 1) })
+  }
+
+  dump_of(events, device)
+}
+
+const one_of_each_severity: List<EventType> = [
+  EventType { name: "tick", severity: :debug },
+  EventType { name: "start", severity: :info },
+  EventType { name: "stall", severity: :warning },
+  EventType { name: "brownout", severity: :fault },
+]
+
+// Nine entries from three boots, with nothing lost.
 pub fn three_boots() -> Dump {
-  events = [
-    EventType { name: "tick", severity: :debug },
-    EventType { name: "start", severity: :info },
-    EventType { name: "stall", severity: :warning },
-    EventType { name: "brownout", severity: :fault },
-  ]
-  (tick, start, stall, brownout) = (0, 1, 2, 3)
-  writes = [
+  numbered_dump(one_of_each_severity, 16, [
     (0, start),
     (30, tick),
     (58, brownout),
@@ -69,12 +86,28 @@ pub fn three_boots() -> Dump {
     (0, start),
     (29, tick),
     (59, tick),
-  ]
-  var device = Ring.new(16, events.size)
-  for at, (minutes, event) in writes {
-    severity = events[event].severity
-    device.write(Entry { time: minutes * 60_000, event: u16(event), severity, value: u32(at + 1) })
-  }
+  ])
+}
 
-  dump_of(events, device)
+// Ten writes to six slots, which keep number 3 from boot 1, and 5, 6, 7, 8 and 10 from boot 2.
+pub fn ten_writes() -> Dump {
+  numbered_dump(one_of_each_severity + [EventType { name: "sag", severity: :warning }], 6, [
+    (0, start),
+    (10, stall),
+    (50, brownout),
+    (0, start),
+    (20, brownout),
+    (20, sag),
+    (30, brownout),
+    (40, stall),
+    (45, tick),
+    (55, sag),
+  ])
+}
+
+// The same entries and counters in eight slots, so the device lost entries that it had room for.
+pub fn ten_writes_with_room() -> Dump {
+  full = ten_writes()
+  counters = full.ring.tallies.map(tally => tally.written)
+  Dump { ..full, ring: Ring.restore(8, full.ring.entries, counters) }
 }

@@ -1,0 +1,67 @@
+// Where each severity's record is complete, and what size of ring would have kept all of it.
+import ./dump { EventType }
+import ./entry { Entry, Severity }
+import ./ring { Ring }
+
+// `entry` has a position among the ring's entries, since times can tie or go back.
+pub type CompleteFrom = start | unknown | nowhere | entry(Size)
+
+// The counters of many event types can add up to more than an Int holds.
+pub data Coverage {
+  written: i128,
+  lost: i128,
+  first_retained: Size?,
+  complete_from: CompleteFrom,
+  slots_needed: i128,
+}
+
+// Returns a row for each severity, in order of rank. `follows_drop_rule` is about the dump, even if
+// `ring` is a replay of it.
+pub fn by_rank(types: [EventType], ring: Ring, follows_drop_rule: Bool) -> List<Coverage> {
+  require types.size == ring.tallies.size
+
+  firsts = first_of_each_rank(ring.entries)
+  List.filled_by(4, rank => of_rank(types, ring, follows_drop_rule, rank, firsts[rank]))
+}
+
+fn first_of_each_rank(entries: [Entry]) -> [Size?; 4] {
+  var firsts: [Size?; 4] = [none; 4]
+  for at, entry in reverse entries { firsts[entry.rank()] = at }
+
+  firsts
+}
+
+fn of_rank(
+  types: [EventType],
+  ring: Ring,
+  follows_drop_rule: Bool,
+  rank: Int,
+  first_retained: Size?,
+) -> Coverage {
+  var written: i128 = 0, lost: i128 = 0, written_above: i128 = 0
+  for event, tally in ring.tallies {
+    if Int(types[event].severity) > rank { written_above += tally.written.total() }
+    if Int(types[event].severity) == rank {
+      written += tally.written.total()
+      lost += tally.lost
+    }
+  }
+
+  Coverage {
+    written,
+    lost,
+    first_retained,
+    complete_from: complete_from(lost > 0, follows_drop_rule, first_retained),
+
+    // Less severe entries always make way, so they need no room.
+    slots_needed: max(written + written_above, 1),
+  }
+}
+
+// A severity loses its oldest entries first, so all its losses come before the first that it keeps.
+table complete_from(has_lost: Bool, follows_drop_rule: Bool, first: Size?) -> CompleteFrom {
+  false | _     | _        => :start
+  _     | false | _        => :unknown
+  _     | _     | none     => :nowhere
+  _     | _     | some(at) => :entry(at)
+}
