@@ -6,9 +6,10 @@ import ./anchor { Anchor }
 import ./boots
 import ./clock
 import ./counter { Counter }
+import ./coverage { Coverage }
 import ./drop_rule { after_writes }
 import ./dump { Dump }
-import ./entry { Boot, Entry, Time }
+import ./entry { Boot, Entry, Severity, Time }
 import ./ring { Ring }
 import ./search
 import ./summary { Totals }
@@ -17,6 +18,7 @@ import ./timeline { Step }
 pub table Page | title: Str {
   entries      | "Entries"
   summary      | "Summary"
+  coverage     | "Coverage"
 }
 
 // What the user can be asked to type.
@@ -35,7 +37,7 @@ pub type App {
   pub readonly filter: Text = "",
   pub readonly step: Step = :minute,
 
-  // The ring that both pages show, which is the device's own or a replay into a smaller one.
+  // The ring that every page shows, which is the device's own or a replay into a smaller one.
   pub readonly ring: Frozen<Ring>,
 
   // The entries that match the filter, and the selected row.
@@ -53,6 +55,10 @@ pub type App {
   // What the summary's columns need room for.
   pub readonly widest_name: Size,
   pub readonly most_written: Counter,
+
+  // The ring's coverage for each rank of severity, whatever the filter, and the selected row.
+  pub readonly coverage: List<Coverage>,
+  pub readonly selected_severity: Severity = :fault,
 
   // The open prompt, what's been typed at it, and why that was refused.
   pub readonly prompt: Prompt? = none,
@@ -72,6 +78,9 @@ pub type App {
   claim @totals.written == @events.value.sum(event => @ring.tallies[event].written.total())
   claim @totals.lost == @events.value.sum(event => @ring.tallies[event].lost)
   claim @totals.lost + @totals.retained == @totals.written
+
+  // So is the coverage, which no filter has a part in.
+  claim @coverage == coverage.by_rank(@dump.events, @ring.value, @follows_drop_rule)
 
   claim @selected < max(@rows.value.size, 1)
   claim if @hidden_choice is some(choice) {
@@ -98,13 +107,15 @@ pub fn App.new(file_name: Str, take dump: Dump) -> App {
 
   events = search.matching_events(dump.events, "")
   rows = search.entries_of(dump.ring, events)
+  follows_drop_rule = dump.follows_drop_rule()
   proof drop_rule.nothing_lost_with_room(dump.ring.entries, dump.ring.capacity)
   App {
     file_name,
-    follows_drop_rule: dump.follows_drop_rule(),
+    follows_drop_rule,
     widest_name: dump.events.map(event => tui.display_width(event.name)).max() else 0,
     most_written: dump.ring.tallies.max_by(tally => tally.written.total())?.written else Counter {},
     totals: summary.totals(dump.ring, events),
+    coverage: coverage.by_rank(dump.events, dump.ring, follows_drop_rule),
     selected: max(rows.size - 1, 0),
     ring: Frozen.of(dump.ring),
     dump: Frozen.of(dump),
@@ -125,9 +136,11 @@ fn App.choice(self) -> Anchor? {
   Anchor.new(@rows.value, @selected)
 }
 
-// Changes the ring and the filter, along with all that's worked out from them.
-fn App.show(edit self, take ring: Frozen<Ring>, filter: Str) {
+// Changes the ring and the filter, along with all that's worked out from them. The caller has the
+// ring's coverage, so that typing a filter needn't work it out again.
+fn App.show(edit self, take ring: Frozen<Ring>, take by_rank: List<Coverage>, filter: Str) {
   proved require is_replay_of(ring.value, @dump.ring)
+  proved require by_rank == coverage.by_rank(@dump.events, ring.value, @follows_drop_rule)
   claim @ring.value == (old ring).value and @filter == filter
 
   // If the chosen entry is among the new rows, it's the one selected.
@@ -146,7 +159,7 @@ fn App.show(edit self, take ring: Frozen<Ring>, filter: Str) {
   }
 
   @totals = summary.totals(ring.value, events)
-  (@ring, @filter) = (ring, filter)
+  (@ring, @coverage, @filter) = (ring, by_rank, filter)
   (@rows, @events) = (Frozen.of(rows), Frozen.of(events))
 }
 
@@ -170,9 +183,9 @@ pub fn App.change_step(edit self) { @step = @step.next() }
 
 pub fn App.select_event(edit self, row: Size) { @selected_event = row }
 
-pub fn App.turn_page(edit self) {
-  @page = if @page is :entries { :summary } else { :entries }
-}
+pub fn App.select_severity(edit self, severity: Severity) { @selected_severity = severity }
+
+pub fn App.turn_page(edit self) { @page = Page.all[(Int(@page) + 1) % Page.all.size] }
 
 fn App.set_filter(edit self, filter: Str) {
   // A filter changes no event's counts.
@@ -180,7 +193,7 @@ fn App.set_filter(edit self, filter: Str) {
   claim @keeps_choice_of(old self)
 
   @selected_event = 0
-  @show(@ring, filter)
+  @show(@ring, @coverage, filter)
 }
 
 pub fn App.is_replaying(self) -> Bool { @ring.capacity < @dump.ring.capacity }
@@ -199,7 +212,9 @@ fn App.replay(edit self, slots: Size) {
   claim @ring.capacity == slots and @filter == old @filter
   claim @keeps_choice_of(old self)
 
-  @show(Frozen.of(@dump.ring.replay(slots)), @filter)
+  ring = @dump.ring.replay(slots)
+  by_rank = coverage.by_rank(@dump.events, ring, @follows_drop_rule)
+  @show(Frozen.of(ring), by_rank, @filter)
 }
 
 pub fn App.halve_ring(edit self) { @replay(@ring.capacity.ceil_div(2)) }

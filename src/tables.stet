@@ -1,11 +1,11 @@
-// The two tables: the ring's entries, and the summary of each event type.
+// The three tables: the ring's entries, each event type's summary and each severity's coverage.
 import unicode
 import extra/fuzzy
 import extra/term_ui as ui
 import extra/tui { Style, StyledRange }
 import ./app { App }
 import ./clock
-import ./entry { Severity }
+import ./entry { Entry, Severity }
 
 table EntryColumn | title: Str | width: ui.Length | align: ui.Align {
   boot            | "Boot"     | :fit             | :right
@@ -23,6 +23,14 @@ table SummaryColumn | title: Str  | align: ui.Align {
   lost              | "Lost"      | :right
   wraps             | "Wraps"     | :right
   more_lost         | "More lost" | :right  // In a replay, than on the device.
+}
+
+table CoverageColumn | title: Str      | align: ui.Align {
+  severity           | "Severity"      | :left
+  written            | "Written"       | :right
+  lost               | "Lost"          | :right
+  complete_from      | "Complete from" | :right
+  slots_needed       | "Slots needed"  | :right
 }
 
 table style_of(severity: Severity) -> Style {
@@ -127,6 +135,68 @@ fn summary_cell(app: App, event: Size, column: SummaryColumn, query: fuzzy.Query
     :wraps => number_cell(tally.written.wraps)
     :more_lost => number_cell(tally.lost - app.dump.ring.tallies[event].lost)
   }
+}
+
+pub fn coverage(edit app: App) {
+  severities = Severity.all.reversed()
+  ui.with_size((width, _) => {
+    headings = coverage_headings(app, width)
+    selected = ui.table_list(
+      "coverage",
+      headings,
+      severities.size,
+      severities.size - 1 - Int(app.selected_severity),
+      takes_focus: false,
+      (row, column) => ui.label(
+        coverage_text(app, severities[row], CoverageColumn.all[column]),
+        style: style_of(severities[row]),
+        align: headings[column].align,
+      ),
+    )
+    app.select_severity(severities[selected])
+  })
+}
+
+// Gives up the padding between columns, and then the end of a time, so that counts stay whole.
+fn coverage_headings(app: App, width: Size) -> List<ui.TableColumn> {
+  is_roomy = CoverageColumn.all.sum(column => coverage_width(app, column) + 3) <= width
+  CoverageColumn.all.map(column => ui.TableColumn {
+    title: column.title,
+    width: if is_roomy {
+      :fixed(coverage_width(app, column) + 2)
+    } else if column is :complete_from {
+      :fill
+    } else {
+      :fixed(coverage_width(app, column))
+    },
+    align: column.align,
+  })
+}
+
+fn coverage_width(app: App, column: CoverageColumn) -> Size {
+  widest = Severity.all.map(severity => coverage_text(app, severity, column).size).max() else 0
+  max(widest, column.title.size)
+}
+
+fn coverage_text(app: App, severity: Severity, column: CoverageColumn) -> Text {
+  row = app.coverage[Int(severity)]
+  match column {
+    :severity => severity.name
+    :written => "{row.written}".with_commas()
+    :lost => "{row.lost}".with_commas()
+    :slots_needed => "{row.slots_needed}".with_commas()
+    :complete_from => match row.complete_from {
+      :start => "start"
+      :unknown => "unknown"
+      :nowhere => "never"
+      :entry(at) => boot_and_time(app, app.ring.entries[at])
+    }
+  }
+}
+
+fn boot_and_time(app: App, entry: Entry) -> Text {
+  time = clock.format(entry.time)
+  if app.dump.value.last_boot() > 1 { "b{entry.boot} {time}" } else { time }
 }
 
 // Underlines the letters that the filter matched.

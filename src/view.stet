@@ -19,6 +19,7 @@ pub fn show(edit app: App) {
   match app.page {
     :entries => tables.entries(edit app)
     :summary => tables.summary(edit app)
+    :coverage => tables.coverage(edit app)
   }
 
   ui.separator()
@@ -53,7 +54,7 @@ fn commands(edit app: App) {
       ("s", "change step"),
       ("t", "go to time"),
     ]
-    :summary => [("↑↓", "row")]
+    :summary | :coverage => [("↑↓", "row")]
   })
 }
 

@@ -1,7 +1,7 @@
 // A Session runs the view with no terminal.
 import ./counter { Counter }
 import ./dump { Dump }
-import ./fixtures { dump_after, small_dump, three_boots }
+import ./fixtures { dump_after, small_dump, ten_writes, ten_writes_with_room, three_boots }
 import ./ring { Ring }
 import ./sample
 
@@ -46,7 +46,7 @@ fn selection_after(groups: [Str], dump: Dump = small_dump()) -> Text {
 
 test "the entries are listed in write order" {
   screen = screen_after([])
-  expect screen[0] == "Entries Summary pump.ring 6 of 6 slots used"
+  expect screen[0] == "Entries Summary Coverage pump.ring 6 of 6 slots used"
   expect screen.filter(line => line.starts_with("0d")) == [
     "0d 00:00:10.000 fault brownout 1",
     "0d 00:00:20.000 info radio_tx 2",
@@ -82,7 +82,7 @@ test "Tab opens the summary, which lists every event type with the most severe f
     "tick debug 3 1 2 0",
     "All events: 8 written = 6 retained + 2 lost",
   ]
-  expect selection_after([up, "\t", "\t"]) == selection_after([up])
+  expect selection_after([up, "\t", "\t", "\t"]) == selection_after([up])
 }
 
 test "the summary is exact after a counter wraps" {
@@ -141,7 +141,7 @@ test "a matched letter is underlined together with its marks" {
 test "the summary has its own selection, which a filter moves to the best match" {
   expect selection_after(["\t", down, down]) == "battery_low warning 1 1 0 0"
   expect selection_after(["\t", down, down, "/t"]) == "tick debug 3 1 2 0"
-  expect selection_after(["\t", down, left, "\t"]) == selection_after([])
+  expect selection_after(["\t", down, left, "\t\t"]) == selection_after([])
 }
 
 test "a command's letter is only text at a prompt" {
@@ -158,7 +158,7 @@ test "the selection stays near its entry as the filter changes" {
 }
 
 test "looking up a count on the summary doesn't lose the user's place among the entries" {
-  expect selection_after([up, "\t", "/brwn\r", escape, "\t"]) == selection_after([up])
+  expect selection_after([up, "\t", "/brwn\r", escape, "\t\t"]) == selection_after([up])
 }
 
 test "a name can't send control codes to the terminal" {
@@ -232,7 +232,7 @@ test "a replay shows what a smaller ring would have kept and lost" {
     "0d 00:02:10.000 fault brownout 5",
   ]
   expect screen_after(["r3\r", "\t"])[..9] == [
-    "Entries Summary pump.ring 3 of 3 slots used",
+    "Entries Summary Coverage pump.ring 3 of 3 slots used",
     "Replay: a ring of 3 would have lost 3 more entries than the device's 6.",
     "Event Severity Written Retained Lost Wraps More lost",
     "brownout fault 2 2 0 0 0",
@@ -249,7 +249,7 @@ test "the banner counts entries and not slots, when the device's ring isn't full
   (slots, lost) =
     each((1, "2 more entries"), (2, "1 more entry"), (3, "0 more entries"), (99, "0 more entries"))
   expect screen_after(["r{slots}\r"], roomy)[..2] == [
-    "Entries Summary pump.ring {min(slots, 3)} of {slots.with_noun("slot", "slots")} used",
+    "Entries Summary Coverage pump.ring {min(slots, 3)} of {slots.with_noun("slot", "slots")} used",
     "Replay: a ring of {slots} would have lost {lost} than the device's 100.",
   ]
 }
@@ -522,7 +522,7 @@ test "after any filters and replays, both pages show what a plain device would h
     expect counts.all(row => summary_page.any(line => "{line} ".starts_with("{row} ")))
     expect summary_page.count(line => fixtures.Event.all.any(event => line.starts_with(event.name)))
       == counts.size
-    session.send_keys("\t")
+    session.send_keys("\t\t")
   }
 }
 
@@ -578,4 +578,86 @@ test "the summary makes room for a name as it's drawn, and not for its bytes" {
   screen = screen_after(["\t", "-"], dump)
   expect screen[2] == "Event {heading} More lost"
   expect screen.any(line => line.starts_with("{squeezed(name)} "))
+}
+
+const to_coverage = "\t\t"
+
+// Returns the four rows of Coverage, which the keys have to leave open.
+fn coverage_after(groups: [Str], dump: Dump = ten_writes()) -> List<Text> {
+  screen = screen_after(groups, dump)
+  top = screen.find("Severity Written Lost Complete from Slots needed") else panic("{screen}")
+  screen[top + 1..top + 5]
+}
+
+test "Tab twice opens Coverage, which has a row for each severity" {
+  expect coverage_after([to_coverage], sample.dump()) == [
+    "fault 20 0 start 20",
+    "warning 143 0 start 163",
+    "info 490 0 start 653",
+    "debug 215,968 215,597 2d 23:52:19.164 216,621",
+  ]
+  expect screen_after([to_coverage, "\t"]) == screen_after([])
+}
+
+test "Coverage names the boot if there are several, and is the same under a filter" {
+  filter = each("", "/brwn", "/brwn\r", "/zz\r")
+  expect coverage_after([filter, to_coverage]) == [
+    "fault 3 0 start 3",
+    "warning 4 1 b2 0d 00:20:00.000 7",
+    "info 2 2 never 9",
+    "debug 1 1 never 10",
+  ]
+}
+
+test "Coverage follows a replay, and comes back when it ends" {
+  expect coverage_after(["r4\r", to_coverage])[1] == "warning 4 3 b2 0d 00:55:00.000 7"
+  expect coverage_after([to_coverage, "r2\r"])[..2]
+    == ["fault 3 1 b2 0d 00:20:00.000 3", "warning 4 4 never 7"]
+  expect coverage_after([to_coverage, "-", escape]) == coverage_after([to_coverage])
+}
+
+test "under the warning, a severity that lost entries is complete from unknown, even in a replay" {
+  expect screen_after([], ten_writes_with_room())[1].starts_with("This device lost entries")
+
+  // Six slots are full, so that replay's ring would get no warning by itself.
+  expect coverage_after([each("", "r6\r"), to_coverage], ten_writes_with_room())
+    == ["fault 3 0 start 3", "warning 4 1 unknown 7", "info 2 2 unknown 9", "debug 1 1 unknown 10"]
+}
+
+test "Coverage has its four rows even for a dump with no event types" {
+  expect coverage_after([to_coverage], Dump { events: [], ring: Ring.new(4, 0) })
+    == ["fault 0 0 start 1", "warning 0 0 start 1", "info 0 0 start 1", "debug 0 0 start 1"]
+}
+
+test "Coverage has its own selection, which starts at fault and stays through a filter or a replay" {
+  expect selection_after([to_coverage]).starts_with("fault ")
+  expect selection_after(["\t", down, "\t", up]).starts_with("fault ")
+  expect selection_after([to_coverage, down.repeat(9), up]).starts_with("info ")
+  expect selection_after([to_coverage, down, each("/brwn", "-", "\t\t\t")]).starts_with("warning ")
+}
+
+test "looking at Coverage leaves the other pages and a hidden choice as they were" {
+  look = "\t{down}{left}{down}st{home}\t"
+  expect screen_after([up, "\t", down, look, "\t"]) == screen_after([up, "\t", down])
+  expect selection_after([up, "\t", down, look, "\t"]) == selection_after([up, "\t", down])
+  expect selection_after([up, "\t", "/brwn\r", look, escape]) == selection_after([up])
+}
+
+// Twelve boots, each with one tick on day 999, from a device that wrote this many ticks.
+fn busy_dump(ticks: counter.Total) -> Dump {
+  writes = List.filled_by(12, at => (86_399_999 - at, fixtures.Event.tick))
+  quiet = dump_after(12, writes)
+  var counters = quiet.ring.tallies.map(tally => tally.written)
+  counters[Int(fixtures.Event.tick)] = Counter.new(ticks)
+  Dump { ..quiet, ring: Ring.restore(12, quiet.ring.entries, counters) }
+}
+
+test "counts in the billions fit whole in 80 columns, beside a boot and a time" {
+  expect coverage_after(["r1\r", to_coverage], busy_dump(999_999_999_999))[3]
+    == "debug 999,999,999,999 999,999,999,998 b12 999d 23:59:48.000 999,999,999,999"
+}
+
+test "Coverage cuts a time short before it cuts a count" {
+  expect screen_after([to_coverage], busy_dump(counter.max_total))[5]
+    == "debug 281,474,976,710,655 281,474,976,710,643 b1 999d 2… 281,474,976,710,655"
 }
