@@ -94,9 +94,13 @@ pub type App {
       }
 
   // The user's choice of entry is kept by everything but a move, or an answer at a prompt.
-  claim every pub method except [select, step_later, step_earlier, accept_prompt] {
-    @keeps_choice_of(old self)
-  }
+  claim every pub method except [
+    select,
+    step_later,
+    step_earlier,
+    go_to_first_retained,
+    accept_prompt,
+  ] { @keeps_choice_of(old self) }
 
 // Starts at the newest entry.
 pub fn App.new(file_name: Str, take dump: Dump) -> App {
@@ -136,6 +140,12 @@ fn App.choice(self) -> Anchor? {
   Anchor.new(@rows.value, @selected)
 }
 
+// Returns the row to select for a chosen entry, and the choice too if it isn't among the rows.
+fn place(choice: Anchor, rows: [Entry]) -> (Size, Anchor?) {
+  if choice.find(rows) is some(row) { return (row, none) }
+  (timeline.stand_in(rows, choice.entry), choice)
+}
+
 // Changes the ring and the filter, along with all that's worked out from them. The caller has the
 // ring's coverage, so that typing a filter needn't work it out again.
 fn App.show(edit self, take ring: Frozen<Ring>, take by_rank: List<Coverage>, filter: Str) {
@@ -152,11 +162,7 @@ fn App.show(edit self, take ring: Frozen<Ring>, take by_rank: List<Coverage>, fi
 
   events = search.matching_events(@dump.events, filter)
   rows = search.entries_of(ring.value, events)
-  if @choice() is some(choice) {
-    found = choice.find(rows)
-    @selected = found else timeline.stand_in(rows, choice.entry)
-    @hidden_choice = if found is none { choice } else { none }
-  }
+  if @choice() is some(choice) { (@selected, @hidden_choice) = place(choice, rows) }
 
   @totals = summary.totals(ring.value, events)
   (@ring, @coverage, @filter) = (ring, by_rank, filter)
@@ -184,6 +190,13 @@ pub fn App.change_step(edit self) { @step = @step.next() }
 pub fn App.select_event(edit self, row: Size) { @selected_event = row }
 
 pub fn App.select_severity(edit self, severity: Severity) { @selected_severity = severity }
+
+// Goes to the selected severity's first retained entry, if it has one.
+pub fn App.go_to_first_retained(edit self) {
+  first = @coverage[Int(@selected_severity)].first_retained else return
+  (@selected, @hidden_choice) = place(Anchor.new(@ring.entries, first), @rows.value)
+  @page = :entries
+}
 
 pub fn App.turn_page(edit self) { @page = Page.all[(Int(@page) + 1) % Page.all.size] }
 

@@ -78,6 +78,7 @@ type Action =
   | back
   | go_to(Second)
   | go_to_boot(TypedBoot, Second)
+  | go_to_first(Severity)
 
 type Actions = List<Action> where it.size <= 8
 type Writes = List<(Bool, Event)> where it.size <= 12
@@ -90,6 +91,10 @@ fn App.act(edit self, action: Action) {
     :back => @go_back()
     :go_to(second) => @enter_time("0:00:0{second}")
     :go_to_boot(boot, second) => @enter_time("b{boot} 0:00:0{second}")
+    :go_to_first(severity) => {
+      @select_severity(severity)
+      @go_to_first_retained()
+    }
   }
 }
 
@@ -148,8 +153,13 @@ test "whatever the clock did, the selection is the one that a plain viewer would
         :go_to(second) =>
           plain_nearest(app, plain_boot(dump, selected), second * 1000) else panic("it has a row")
         :go_to_boot(boot, second) => plain_nearest(app, boot, second * 1000) else chosen
-        :filter(_) | :replay(_) | :back => chosen
+        :filter(_) | :replay(_) | :back | :go_to_first(_) => chosen
       }
+    }
+
+    // This can choose an entry even while there are no rows.
+    if action is :go_to_first(severity) {
+      chosen = app.ring.entries.first_where(entry => entry.severity == severity) else chosen
     }
 
     app.act(action)

@@ -35,6 +35,7 @@ fn commands(edit app: App) {
   if ui.is_pressed(:char('-')) { app.halve_ring() }
   if ui.is_pressed(:char('+')) { app.double_ring() }
   if app.page is :entries { time_commands(edit app) }
+  if app.page is :coverage and ui.is_pressed(:enter) { app.go_to_first_retained() }
   if ui.is_pressed(:char('q')) { ui.quit() }
 
   // Two fixed lines, as at a prompt, so that the table keeps its height.
@@ -54,7 +55,8 @@ fn commands(edit app: App) {
       ("s", "change step"),
       ("t", "go to time"),
     ]
-    :summary | :coverage => [("↑↓", "row")]
+    :summary => [("↑↓", "row")]
+    :coverage => [("↑↓", "row"), ("Enter", "go to first retained entry")]
   })
 }
 

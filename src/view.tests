@@ -312,9 +312,9 @@ test "entries keep their boots, even if the times that are shown go forward" {
   expect boots_after(["r6\r", "r2\r"]) == ["b1 3", "b2 6"]
 }
 
-// Returns the number of the entry that's selected in `three_boots`.
-fn entry_after(groups: [Str]) -> Int {
-  row = selection_after(groups, three_boots())
+// Returns the number of the entry that's selected.
+fn entry_after(groups: [Str], dump: Dump = three_boots()) -> Int {
+  row = selection_after(groups, dump)
   row.words().last()?.to_int() else panic("no entry is selected")
 }
 
@@ -413,6 +413,7 @@ const any_keys = [
   "\x7f",
   escape,
   up,
+  down,
   left,
   right,
   home,
@@ -660,4 +661,34 @@ test "counts in the billions fit whole in 80 columns, beside a boot and a time" 
 test "Coverage cuts a time short before it cuts a count" {
   expect screen_after([to_coverage], busy_dump(counter.max_total))[5]
     == "debug 281,474,976,710,655 281,474,976,710,643 b1 999d 2… 281,474,976,710,655"
+}
+
+test "Enter on a row of Coverage goes to that severity's first retained entry" {
+  expect selection_after([to_coverage, down.repeat(3), "\r"], sample.dump())
+    .starts_with("2d 23:52:19.164 debug radio_poll ")
+  expect screen_after([to_coverage, "\r"], ten_writes()) == screen_after([home], ten_writes())
+  expect entry_after([to_coverage, down, "\r"], ten_writes()) == 6
+  expect entry_after([to_coverage, down, "\r"], ten_writes_with_room()) == 6
+  expect entry_after(["r4\r", to_coverage, down, "\r", escape], ten_writes()) == 10
+  expect screen_after([to_coverage]).last() == "↑↓ row Enter go to first retained entry"
+}
+
+test "Enter does nothing on a severity with no retained entry, or on another page" {
+  keys = each<Text>("{to_coverage}{down}{down}", "r3\r{to_coverage}{down}", "\t", "")
+  expect screen_after([keys, "\r"], ten_writes()) == screen_after([keys], ten_writes())
+  expect entry_after([up, to_coverage, down, down, "\r", "\t"], ten_writes()) == 8
+}
+
+test "a first retained entry that the filter hides is still the one chosen" {
+  expect entry_after(["/stall\r", to_coverage, down, "\r"], ten_writes()) == 8
+  expect entry_after(["/stall\r", to_coverage, down, "\r", escape], ten_writes()) == 6
+  expect screen_after(["/zz\r", to_coverage, down, "\r"], ten_writes())
+    .has("No retained entry matches the filter.")
+  expect entry_after(["/zz\r", to_coverage, down, "\r", escape], ten_writes()) == 6
+}
+
+test "at a prompt on Coverage, Enter only accepts the answer" {
+  expect selection_after([to_coverage, each("/brwn\r", "r4\r", "r9\r")], ten_writes())
+    == "fault 3 0 start 3"
+  expect entry_after([to_coverage, "/brwn\r", escape, "\t"], ten_writes()) == 10
 }
