@@ -60,6 +60,9 @@ pub type App {
   pub readonly coverage: List<Coverage>,
   pub readonly selected_severity: Severity = :fault,
 
+  // For each rank, how many rows come before the record of the matching events is complete.
+  rows_in_doubt: List<Size>,
+
   // The open prompt, what's been typed at it, and why that was refused.
   pub readonly prompt: Prompt? = none,
   pub readonly typed: Text = "",
@@ -79,8 +82,10 @@ pub type App {
   claim @totals.lost == @events.value.sum(event => @ring.tallies[event].lost)
   claim @totals.lost + @totals.retained == @totals.written
 
-  // So is the coverage, which no filter has a part in.
+  // So are the coverage, which no filter has a part in, and the rows that are in doubt.
   claim @coverage == coverage.by_rank(@dump.events, @ring.value, @follows_drop_rule)
+  claim @rows_in_doubt
+    == coverage.rows_in_doubt(@dump.events, @ring.value, @coverage, @events.value, @rows.value.size)
 
   claim @selected < max(@rows.value.size, 1)
   claim if @hidden_choice is some(choice) {
@@ -112,6 +117,7 @@ pub fn App.new(file_name: Str, take dump: Dump) -> App {
   events = search.matching_events(dump.events, "")
   rows = search.entries_of(dump.ring, events)
   follows_drop_rule = dump.follows_drop_rule()
+  by_rank = coverage.by_rank(dump.events, dump.ring, follows_drop_rule)
   proof drop_rule.nothing_lost_with_room(dump.ring.entries, dump.ring.capacity)
   App {
     file_name,
@@ -119,7 +125,8 @@ pub fn App.new(file_name: Str, take dump: Dump) -> App {
     widest_name: dump.events.map(event => tui.display_width(event.name)).max() else 0,
     most_written: dump.ring.tallies.max_by(tally => tally.written.total())?.written else Counter {},
     totals: summary.totals(dump.ring, events),
-    coverage: coverage.by_rank(dump.events, dump.ring, follows_drop_rule),
+    rows_in_doubt: coverage.rows_in_doubt(dump.events, dump.ring, by_rank, events, rows.size),
+    coverage: by_rank,
     selected: max(rows.size - 1, 0),
     ring: Frozen.of(dump.ring),
     dump: Frozen.of(dump),
@@ -165,8 +172,15 @@ fn App.show(edit self, take ring: Frozen<Ring>, take by_rank: List<Coverage>, fi
   if @choice() is some(choice) { (@selected, @hidden_choice) = place(choice, rows) }
 
   @totals = summary.totals(ring.value, events)
+  @rows_in_doubt = coverage.rows_in_doubt(@dump.events, ring.value, by_rank, events, rows.size)
   (@ring, @coverage, @filter) = (ring, by_rank, filter)
   (@rows, @events) = (Frozen.of(rows), Frozen.of(events))
+}
+
+// Returns whether a write of this severity that matches the filter may have been lost after the
+// selected entry.
+pub fn App.may_be_missing(self, severity: Severity) -> Bool {
+  @selected < @rows_in_doubt[Int(severity)]
 }
 
 pub fn App.select(edit self, row: Size) {

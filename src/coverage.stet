@@ -2,6 +2,7 @@
 import ./dump { EventType }
 import ./entry { Entry, Severity }
 import ./ring { Ring }
+import ./search
 
 // `entry` has a position among the ring's entries, since times can tie or go back.
 pub type CompleteFrom = start | unknown | nowhere | entry(Size)
@@ -64,4 +65,25 @@ table complete_from(has_lost: Bool, follows_drop_rule: Bool, first: Size?) -> Co
   _     | false | _        => :unknown
   _     | _     | none     => :nowhere
   _     | _     | some(at) => :entry(at)
+}
+
+// The rows are the ring's entries of these event types. For each rank, this returns how many of
+// them, from the first, may have been followed by a lost write of that rank and of those types.
+pub fn rows_in_doubt(
+  types: [EventType],
+  ring: Ring,
+  coverage: [Coverage],
+  events: [Size],
+  row_count: Size,
+) -> List<Size> {
+  List.filled_by(coverage.size, rank => {
+    has_lost =
+      events.any(event => Int(types[event].severity) == rank and ring.tallies[event].lost > 0)
+    if not has_lost { return 0 }
+    match coverage[rank].complete_from {
+      :start => 0
+      :unknown | :nowhere => row_count
+      :entry(first) => search.count_before(ring, events, first)
+    }
+  })
 }

@@ -18,6 +18,25 @@ pub fn entries_of(ring: Ring, events: [Size]) -> List<Entry> {
   require every event in events { event < ring.tallies.size }
   claim result == ring.entries.filter(entry => events.has(entry.event))
 
+  is_wanted = mark(ring, events)
+  ring.entries.filter(entry => is_wanted[entry.event])
+}
+
+// Returns how many of `entries_of` were written before the ring's entry at this position.
+pub fn count_before(ring: Ring, events: [Size], position: Size) -> Size {
+  require position <= ring.entries.size, every event in events { event < ring.tallies.size }
+  claim result == ring.entries[..position].count(entry => events.has(entry.event))
+
+  is_wanted = mark(ring, events)
+  ring.entries[..position].count(entry => is_wanted[entry.event])
+}
+
+// Returns whether each of the ring's event types is among these.
+fn mark(ring: Ring, events: [Size]) -> List<Bool> {
+  require every event in events { event < ring.tallies.size }
+  claim result.size == ring.tallies.size
+  claim every event in 0..result.size { result[event] == events.has(event) }
+
   var is_wanted = List.filled(ring.tallies.size, false)
   for at, event in events {
     invariant every other in 0..is_wanted.size { is_wanted[other] == events[..at].has(other) }
@@ -25,5 +44,5 @@ pub fn entries_of(ring: Ring, events: [Size]) -> List<Entry> {
     is_wanted[event] = true
   }
 
-  ring.entries.filter(entry => is_wanted[entry.event])
+  is_wanted
 }

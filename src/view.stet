@@ -2,6 +2,7 @@
 import extra/term_ui as ui
 import extra/tui { Run, Style }
 import ./app { App, Page, Prompt }
+import ./entry { Severity }
 import ./tables
 
 // This runs again after every key, so change the state only inside a handler.
@@ -23,6 +24,7 @@ pub fn show(edit app: App) {
   }
 
   ui.separator()
+  if app.page is :entries and not app.rows.value.is_empty() { completeness_line(app) }
   totals_line(app)
   if ui.is_pressed(:tab) { app.turn_page() }
   if app.prompt is some(prompt) { prompt_line(edit app, prompt) } else { commands(edit app) }
@@ -120,6 +122,14 @@ fn replay_banner(app: App) {
     "Replay: a ring of {app.ring.capacity.with_commas()} would have lost {extra} than the device's {device.capacity.with_commas()}.",
     style: Style { color: :cyan, bold: true },
   )
+}
+
+fn completeness_line(app: App) {
+  missing = Severity.all.reversed().filter(severity => app.may_be_missing(severity))
+  if missing.is_empty() { return ui.text("Complete from here on.") }
+
+  names = missing.map(severity => severity.name).join(", ")
+  ui.text("May be missing here: {names}.", style: Style { color: :yellow })
 }
 
 fn totals_line(app: App) {
