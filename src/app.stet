@@ -25,7 +25,7 @@ pub table Page | title: Str {
 pub table Prompt | label: Str     | placeholder: Str {
   filter         | "Filter:"      | "part of an event's name"
   time           | "Go to:"       | "2d 03:15, or 03:15:20 on this day"
-  slots          | "Replay with:" | "a number of slots"
+  slots          | "Replay with:" | "a number of slots, or fault, warning, info or debug"
 }
 
 // The state is copied at every key, so whatever grows with the dump is Frozen.
@@ -325,10 +325,23 @@ fn App.go_to(edit self, boot: Boot, time: Time) {
 
 // A larger ring would have kept entries that the dump doesn't have, so it can't be replayed.
 fn App.replay_typed_slots(edit self) {
-  if @typed.trim().replace(",", "").to_int() is some(slots) and 1 <= slots <= @dump.ring.capacity {
+  if Severity.from_name(@typed.trim()) is some(severity) {
+    @replay_slots_needed(severity)
+  } else if @typed.trim().replace(",", "").to_int() is some(slots)
+      and 1 <= slots <= @dump.ring.capacity {
     @replay(slots)
   } else {
     @complaint = "Type a number from 1 to {@dump.ring.capacity.with_commas()}."
+  }
+}
+
+fn App.replay_slots_needed(edit self, severity: Severity) {
+  (needed, most) = (@coverage[Int(severity)].slots_needed, @dump.ring.capacity)
+  if needed <= most {
+    @replay(Size(needed))
+  } else {
+    @complaint =
+      "That needs {"{needed}".with_commas()} slots, and the device has {most.with_commas()}."
   }
 }
 

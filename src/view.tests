@@ -274,7 +274,7 @@ test "a filter doesn't change what a replay keeps" {
 }
 
 test "only a ring that's no larger than the device's can be replayed" {
-  typed = each("0", "7", "-1", "x", "99999999999999999999")
+  typed = each("0", "7", "-1", "x", "warn", "fault,", "99999999999999999999")
   expect screen_after(["r{typed}\r"]).last_items(2)
     == ["Replay with: {typed}", "Type a number from 1 to 6."]
 }
@@ -365,7 +365,8 @@ test "t's hint shows how to name a boot, if there's more than one" {
   expect screen_after(["t"]).has("Go to: 2d 03:15, or 03:15:20 on this day")
   expect screen_after(["t"], three_boots())
     .has("Go to: 2d 03:15, or 03:15:20 on this day, or b2 1d 03:15 in boot 2")
-  expect screen_after(["r"], three_boots()).has("Replay with: a number of slots")
+  expect screen_after(["r"], three_boots())
+    .has("Replay with: a number of slots, or fault, warning, info or debug")
 }
 
 test "a boot that the dump doesn't have is refused" {
@@ -410,6 +411,7 @@ const any_keys = [
   "2",
   "1d",
   "tb2 1d\r",
+  "rwarning\r",
   "\r",
   "\t",
   "\x7f",
@@ -765,4 +767,34 @@ test "there's no line without a selected entry" {
   screen = screen_after([each<Text>("/tick", "/zz", "\t", to_coverage)], ten_writes())
   expect not screen.any(line => line == complete or line.starts_with("May be missing"))
   expect line_after([], dump_after(4, [])) == "The ring is empty."
+}
+
+test "a severity at r's prompt replays with the slots that it needs" {
+  pump = sample.dump()
+  expect screen_after(["rwarning\r"], pump) == screen_after(["r163\r"], pump)
+  expect coverage_after(["rwarning\r", to_coverage], pump)[1..3]
+    == ["warning 143 0 start 163", "info 490 490 never 653"]
+  expect coverage_after(["rwarning\r", "r162\r", to_coverage], pump)[1]
+    == "warning 143 1 0d 00:20:43.579 163"
+}
+
+test "a replay for faults keeps just those, whatever the filter or the replay before it" {
+  expect line_at_each("r4\rrfault\r", 3).map(row => row.0) == [3, 5, 7]
+  expect coverage_after([each("r4\r", "r1\r", "/sag\r"), "r fault \r", to_coverage])[..2]
+    == ["fault 3 0 start 3", "warning 4 4 never 7"]
+}
+
+test "a severity that needs just the device's slots ends a replay, and one with no writes needs one" {
+  exact = dump_after(2, [(1, :tick), (2, :radio_tx), (3, :radio_tx)])
+  expect screen_after(["-", "rinfo\r"], exact) == screen_after([], exact)
+  expect screen_after(["rfault\r"], exact) == screen_after(["r1\r"], exact)
+}
+
+test "a severity that needs more slots than the device has is refused, and nothing changes" {
+  pump = sample.dump()
+  expect screen_after(["r162\r", "rdebug\r"], pump).last_items(2)
+    == ["Replay with: debug", "That needs 216,621 slots, and the device has 1,024."]
+  expect screen_after(["r162\r", "rdebug\r", escape], pump) == screen_after(["r162\r"], pump)
+  expect screen_after(["rwarning\r"], ten_writes()).last()
+    == "That needs 7 slots, and the device has 6."
 }
