@@ -114,6 +114,9 @@ test "the same write is selected whether or not its entry has identical copies" 
     apart.act(action)
     alike.act(action)
     expect alike.selected == apart.selected
+    expect Severity.all.all(
+      severity => alike.may_be_missing(severity) == apart.may_be_missing(severity)
+    )
   }
 }
 

@@ -798,3 +798,70 @@ test "a severity that needs more slots than the device has is refused, and nothi
   expect screen_after(["rwarning\r"], ten_writes()).last()
     == "That needs 7 slots, and the device has 6."
 }
+
+type Second = Int where 0 <= it <= 3
+type TimedWrites = List<(Second, fixtures.Event)> where it.size <= 12
+
+// What a plain device with `slots` would show of a severity. `dumped` has the dump's writes.
+fn plain_coverage(writes: TimedWrites, dumped: [Size], slots: Size, severity: Severity) -> Text {
+  events = writes.map(write => write.1)
+  kept = positions_kept(events, slots).filter(at => events[at].severity == severity)
+  written = events.count(event => event.severity == severity)
+  restarts = dumped.filter(
+    at => dumped.last_where(other => other < at) is some(before) and writes[at].0 < writes[before].0
+  )
+  from: Text = if kept.size == written {
+    "start"
+  } else if kept.first() is some(first) {
+    boot = if restarts.is_empty() { "" } else { "b{1 + restarts.count(at => at <= first)} " }
+    "{boot}0d 00:00:0{writes[first].0}.000"
+  } else {
+    "never"
+  }
+
+  // Try larger rings until one keeps every write that's this severe.
+  severe = List
+    .filled_by(events.size, at => Size(at))
+    .filter(at => Int(events[at].severity) >= Int(severity))
+  var needed = 1
+  while not severe.all(at => positions_kept(events, needed).has(at)) { needed += 1 }
+  "{severity.name} {written} {written - kept.size} {from} {needed}"
+}
+
+test "whatever was written, Coverage reads as a plain device's would" (
+  writes: TimedWrites,
+  number: u8,
+) {
+  slots = 1 + number % 5
+  dump = dump_after(5, writes.map(((second, event)) => (Int(second), event)))
+  dumped = positions_kept(writes.map(write => write.1), 5)
+  expect coverage_after(["r{slots}\r", to_coverage], dump)
+    == Severity.all.reversed().map(severity => plain_coverage(writes, dumped, slots, severity))
+}
+
+test "at every row, the line names each later loss, and nothing but what the rule gives" (
+  writes: TimedWrites,
+  number: u8,
+  typed: u8,
+) {
+  // A name matches one letter just if it has that letter.
+  (slots, filter) = (1 + number % 5, ["", "o", "t", "b", "r", "w"][typed % 6])
+  events = writes.map(write => write.1)
+  kept = positions_kept(events, slots)
+  matching =
+    List.filled_by(events.size, at => Size(at)).filter(at => events[at].name.contains(filter))
+  lost = matching.filter(at => not kept.has(at))
+
+  dump = dump_after(5, writes.map(((second, event)) => (Int(second), event)))
+  for row, selected in matching.filter(at => kept.has(at)) {
+    line = line_after(["/{filter}\r", "r{slots}\r", "{home}{down.repeat(row)}"], dump)
+    expect lost.all(at => at < selected or line.contains(events[at].severity.name))
+
+    named = Severity.all.reversed().filter(
+      severity => lost.any(at => events[at].severity == severity)
+        and not kept.any(at => at <= selected and events[at].severity == severity)
+    )
+    names = named.map(severity => severity.name).join(", ")
+    expect line == if named.is_empty() { complete } else { "May be missing here: {names}." }
+  }
+}
