@@ -50,3 +50,28 @@ proof fn count_one_more(entries: [Entry], event: Int) {
   claim entries.count(entry => entry.event < event + 1)
     == entries.count(entry => entry.event < event) + entries.count(entry => entry.event == event)
 }
+
+// A ring of Slots needed loses nothing of that severity or above, and a smaller one does.
+pub proof fn slots_needed_is_smallest_ring(
+  app: App,
+  writes: [Entry],
+  severity: Severity,
+  slots: Int,
+) {
+  require coverage.has_counted(app.dump.events, app.dump.ring, writes), slots >= 1
+
+  spec rank = Int(severity)
+  claim (slots >= app.coverage[rank].slots_needed)
+    == (after_writes([], writes, slots).count(entry => entry.rank() >= rank)
+      == writes.count(entry => entry.rank() >= rank))
+
+  coverage.slots_needed_is_least(
+    app.coverage[rank],
+    app.dump.events,
+    app.ring.value,
+    app.follows_drop_rule,
+    rank,
+    writes,
+    slots,
+  )
+}

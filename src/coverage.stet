@@ -1,4 +1,7 @@
 // Where each severity's record is complete, and what size of ring would have kept all of it.
+part coverage_proof
+
+import ./drop_rule { after_writes }
 import ./dump { EventType }
 import ./entry { Entry, Severity }
 import ./ring { Ring }
@@ -20,14 +23,30 @@ pub data Coverage {
 // `ring` is a replay of it.
 pub fn by_rank(types: [EventType], ring: Ring, follows_drop_rule: Bool) -> List<Coverage> {
   require types.size == ring.tallies.size
+  claim result.size == 4
+  claim every rank in 0..4 { result[rank].is_of(types, ring, follows_drop_rule, rank) }
 
   firsts = first_of_each_rank(ring.entries)
   List.filled_by(4, rank => of_rank(types, ring, follows_drop_rule, rank, firsts[rank]))
 }
 
 fn first_of_each_rank(entries: [Entry]) -> [Size?; 4] {
+  claim every rank in 0..4 { is_first_of_rank(entries, result[rank], rank) }
+
   var firsts: [Size?; 4] = [none; 4]
-  for at, entry in reverse entries { firsts[entry.rank()] = at }
+  for at, entry in reverse entries {
+    invariant every rank in 0..4 {
+      if firsts[rank] is some(first) {
+        at <= first < entries.size
+          and entries[first].rank() == rank
+          and every before in at..first { entries[before].rank() != rank }
+      } else {
+        every later in at..entries.size { entries[later].rank() != rank }
+      }
+    }
+
+    firsts[entry.rank()] = at
+  }
 
   firsts
 }
@@ -39,8 +58,19 @@ fn of_rank(
   rank: Int,
   first_retained: Size?,
 ) -> Coverage {
+  proved require types.size == ring.tallies.size and 0 <= rank < 4
+  proved require is_first_of_rank(ring.entries, first_retained, rank)
+  claim result.is_of(types, ring, follows_drop_rule, rank)
+
   var written: i128 = 0, lost: i128 = 0, written_above: i128 = 0
   for event, tally in ring.tallies {
+    invariant written == written_among(types, ring, event, rank, rank)
+    invariant written + written_above == written_among(types, ring, event, rank, 3)
+    invariant lost == lost_among(types, ring, event, rank) and lost >= 0
+    invariant (lost == 0) == every earlier in 0..event {
+      Int(types[earlier].severity) != rank or ring.tallies[earlier].lost == 0
+    }
+
     if Int(types[event].severity) > rank { written_above += tally.written.total() }
     if Int(types[event].severity) == rank {
       written += tally.written.total()

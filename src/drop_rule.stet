@@ -103,6 +103,16 @@ pub proof fn least_severe_can_be_lost(lost: [Entry], kept: [Entry], capacity: In
   trim_to_kept(lost, kept, capacity)
 }
 
+// Less severe writes never take the place of these.
+pub proof fn severe_writes_are_kept_first(writes: [Entry], capacity: Int, rank: Int) {
+  require capacity >= 0
+  claim after_writes([], writes, capacity).count(entry => entry.rank() >= rank)
+    == min(writes.count(entry => entry.rank() >= rank), capacity)
+
+  drops_can_wait(writes, capacity)
+  trim_keeps_severe_first(writes, capacity, rank)
+}
+
 // Drops entries until they fit.
 spec fn trimmed(entries: [Entry], capacity: Int) -> [Entry] {
   require capacity >= 0
@@ -140,6 +150,15 @@ proof fn trim_keeps_rank(entries: [Entry], capacity: Int, rank: Int) {
   claim every entry in trimmed(entries, capacity) { rank <= entry.rank() }
 
   if entries.size > capacity { trim_keeps_rank(after_drop(entries), capacity, rank) }
+}
+
+proof fn trim_keeps_severe_first(entries: [Entry], capacity: Int, rank: Int) {
+  require capacity >= 0
+  decreases entries.size
+  claim trimmed(entries, capacity).count(entry => entry.rank() >= rank)
+    == min(entries.count(entry => entry.rank() >= rank), capacity)
+
+  if entries.size > capacity { trim_keeps_severe_first(after_drop(entries), capacity, rank) }
 }
 
 proof fn trim_to_kept(lost: [Entry], kept: [Entry], capacity: Int) {
