@@ -7,7 +7,7 @@ import ./boots
 import ./clock
 import ./counter { Counter }
 import ./coverage { Coverage }
-import ./drop_rule { after_writes }
+import ./drop_rule { after_writes, is_lost, positions_kept }
 import ./dump { Dump }
 import ./entry { Boot, Entry, Severity, Time }
 import ./ring { Ring }
@@ -180,6 +180,18 @@ fn App.show(edit self, take ring: Frozen<Ring>, take by_rank: List<Coverage>, fi
 // Returns whether a write of this severity that matches the filter may have been lost after the
 // selected entry.
 pub fn App.may_be_missing(self, severity: Severity) -> Bool {
+  claim every position in 0..@ring.entries.size {
+    if @is_selected(position) {
+      result
+        == (coverage.has_loss_among(@dump.events, @ring.value, @events.value, Int(severity))
+          and match @coverage[Int(severity)].complete_from {
+            :start => false
+            :unknown | :nowhere => true
+            :entry(first) => first > position
+          })
+    }
+  }
+
   @selected < @rows_in_doubt[Int(severity)]
 }
 

@@ -1,4 +1,4 @@
-// The terms that App's claims use, and why its count of further losses is right.
+// The terms that App's claims use, and why what it says about losses is right.
 part of app
 
 // `ring` holds what its number of slots keeps of the device's entries, and counts the same writes.
@@ -74,4 +74,68 @@ pub proof fn slots_needed_is_smallest_ring(
     writes,
     slots,
   )
+}
+
+// The selected row shows the ring's entry at this position.
+spec fn App.is_selected(self, position: Int) -> Bool {
+  0 <= position < @ring.entries.size
+    and @events.value.has(@ring.entries[position].event)
+    and @ring.entries[..position].count(entry => @events.value.has(entry.event)) == @selected
+}
+
+// Whenever there are rows, there's such a position, so the claims about it leave no row out.
+pub proof fn selected_row_has_a_position(app: App) {
+  require not app.rows.value.is_empty()
+  claim any position in 0..app.ring.entries.size {
+    app.is_selected(position) and app.ring.entries[position] == app.rows.value[app.selected]
+  }
+
+  row_has_a_position(app.ring.entries, app.events.value, app.selected)
+}
+
+proof fn row_has_a_position(entries: [Entry], events: [Size], row: Int) {
+  require 0 <= row < entries.filter(entry => events.has(entry.event)).size
+  claim any position in 0..entries.size {
+    events.has(entries[position].event)
+      and entries[..position].count(entry => events.has(entry.event)) == row
+      and entries[position] == entries.filter(entry => events.has(entry.event))[row]
+  }
+
+  earlier = entries[..entries.size - 1]
+  if row < earlier.filter(entry => events.has(entry.event)).size {
+    row_has_a_position(earlier, events, row)
+  }
+}
+
+// These are all the device's writes, lost or not, and it followed the drop rule.
+spec fn App.is_record_of(self, writes: [Entry]) -> Bool {
+  @dump.ring.entries == after_writes([], writes, @dump.ring.capacity)
+    and coverage.has_counted(@dump.events, @dump.ring, writes)
+}
+
+// No write was lost from its severity's Complete from on, by the device or by a replay.
+pub proof fn nothing_is_lost_once_complete(app: App, writes: [Entry], lost: Int) {
+  require app.is_record_of(writes), is_lost(writes, app.ring.capacity, lost)
+  claim app.ring.entries == after_writes([], writes, app.ring.capacity)
+  claim app.ring.tallies[writes[lost].event].lost > 0
+  claim match app.coverage[writes[lost].rank()].complete_from {
+    :start => false
+    :unknown | :nowhere => true
+    :entry(first) => lost < positions_kept(writes, app.ring.capacity)[first]
+  }
+
+  drop_rule.lost_writes_dont_matter(writes, app.dump.ring.capacity, app.ring.capacity)
+  drop_rule.losses_are_counted(writes, app.ring.capacity, writes[lost].event, lost)
+  drop_rule.losses_are_oldest(writes, app.ring.capacity, lost)
+}
+
+// The line names the severity of every matching write that was lost after the selected entry.
+pub proof fn every_later_loss_is_named(app: App, writes: [Entry], position: Int, lost: Int) {
+  require app.is_record_of(writes), app.is_selected(position)
+  require is_lost(writes, app.ring.capacity, lost), app.events.value.has(writes[lost].event)
+  require positions_kept(writes, app.ring.capacity).get(position) is some(shown) and shown < lost
+
+  claim app.may_be_missing(writes[lost].severity)
+
+  nothing_is_lost_once_complete(app, writes, lost)
 }

@@ -106,6 +106,25 @@ pub fn rows_in_doubt(
   events: [Size],
   row_count: Size,
 ) -> List<Size> {
+  proved require types.size == ring.tallies.size, every event in events { event < types.size }
+  proved require every row in coverage {
+    if row.complete_from is :entry(first) { first < ring.entries.size }
+  }
+
+  claim result.size == coverage.size
+  claim every rank, row in coverage {
+    result[rank]
+      == if has_loss_among(types, ring, events, rank) {
+        match row.complete_from {
+          :start => 0
+          :unknown | :nowhere => row_count
+          :entry(first) => ring.entries[..first].count(entry => events.has(entry.event))
+        }
+      } else {
+        0
+      }
+  }
+
   List.filled_by(coverage.size, rank => {
     has_lost =
       events.any(event => Int(types[event].severity) == rank and ring.tallies[event].lost > 0)

@@ -60,6 +60,15 @@ pub spec fn Coverage.is_of(
     }
 }
 
+// One of these event types has this rank, and has lost entries.
+pub spec fn has_loss_among(types: [EventType], ring: Ring, events: [Size], rank: Int) -> Bool {
+  require types.size == ring.tallies.size, every event in events { event < types.size }
+
+  any event in events {
+    Int(types[event].severity) == rank and ring.tallies[event].lost > 0
+  }
+}
+
 // The ring's counters are those of these writes, and each write has its event type's severity.
 pub spec fn has_counted(types: [EventType], ring: Ring, writes: [Entry]) -> Bool {
   types.size == ring.tallies.size

@@ -34,6 +34,28 @@ pub spec fn after_writes(entries: [Entry], writes: [Entry], capacity: Int) -> [E
   after_write(after_writes(entries, writes[..writes.size - 1], capacity), newest, capacity)
 }
 
+// Where each entry that a ring keeps was among the writes. This tells identical writes apart.
+pub spec fn positions_kept(writes: [Entry], capacity: Int) -> [Int] {
+  claim result.size == after_writes([], writes, capacity).size
+  claim every at, position in result {
+    0 <= position < writes.size and writes[position] == after_writes([], writes, capacity)[at]
+  }
+
+  claim every at in 0..result.size {
+    every before in 0..at { result[before] < result[at] }
+  }
+
+  newest = writes.last() else return []
+  earlier = writes[..writes.size - 1]
+  kept = after_writes([], earlier, capacity)
+  positions = positions_kept(earlier, capacity) + [earlier.size]
+  if kept.size < capacity { positions } else { positions.without(next_to_drop(kept + [newest])) }
+}
+
+pub spec fn is_lost(writes: [Entry], capacity: Int, position: Int) -> Bool {
+  0 <= position < writes.size and not positions_kept(writes, capacity).has(position)
+}
+
 // A ring that holds `kept` is full, and has nothing less severe than this rank.
 pub spec fn may_have_lost(kept: [Entry], capacity: Int, rank: Int) -> Bool {
   kept.size == capacity and every entry in kept { rank <= entry.rank() }
@@ -111,6 +133,28 @@ pub proof fn severe_writes_are_kept_first(writes: [Entry], capacity: Int, rank: 
 
   drops_can_wait(writes, capacity)
   trim_keeps_severe_first(writes, capacity, rank)
+}
+
+// A lost write came before every entry of its severity that's kept.
+pub proof fn losses_are_oldest(writes: [Entry], capacity: Int, lost: Int) {
+  require is_lost(writes, capacity, lost)
+  claim every at, entry in after_writes([], writes, capacity) {
+    entry.rank() != writes[lost].rank() or lost < positions_kept(writes, capacity)[at]
+  }
+
+  earlier = writes[..writes.size - 1]
+  if is_lost(earlier, capacity, lost) { losses_are_oldest(earlier, capacity, lost) }
+}
+
+// A lost write shows in its event type's counts.
+pub proof fn losses_are_counted(writes: [Entry], capacity: Int, event: Int, lost: Int) {
+  claim after_writes([], writes, capacity).count(entry => entry.event == event)
+      + Int(is_lost(writes, capacity, lost) and writes[lost].event == event)
+    <= writes.count(entry => entry.event == event)
+
+  if not writes.is_empty() {
+    losses_are_counted(writes[..writes.size - 1], capacity, event, lost)
+  }
 }
 
 // Drops entries until they fit.
