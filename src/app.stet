@@ -215,16 +215,31 @@ pub fn App.change_step(edit self) { @step = @step.next() }
 
 pub fn App.select_event(edit self, row: Size) { @selected_event = row }
 
-pub fn App.select_severity(edit self, severity: Severity) { @selected_severity = severity }
+pub fn App.select_severity(edit self, severity: Severity) {
+  claim @selected_severity == severity and @keeps_rows_of(old self)
+
+  @selected_severity = severity
+}
 
 // Goes to the selected severity's first retained entry, if it has one.
 pub fn App.go_to_first_retained(edit self) {
+  claim @ring.value == old @ring.value and @filter == old @filter
+  claim if old @coverage[Int(@selected_severity)].first_retained is some(at) {
+    @page == :entries and @choice() is some(choice) and choice.is_at(@ring.entries, at)
+  } else {
+    identical(self, old self)
+  }
+
   first = @coverage[Int(@selected_severity)].first_retained else return
   (@selected, @hidden_choice) = place(Anchor.new(@ring.entries, first), @rows.value)
   @page = :entries
 }
 
-pub fn App.turn_page(edit self) { @page = Page.all[(Int(@page) + 1) % Page.all.size] }
+pub fn App.turn_page(edit self) {
+  claim @keeps_rows_of(old self)
+
+  @page = Page.all[(Int(@page) + 1) % Page.all.size]
+}
 
 fn App.set_filter(edit self, filter: Str) {
   // A filter changes no event's counts.
@@ -348,6 +363,13 @@ fn App.replay_typed_slots(edit self) {
 }
 
 fn App.replay_slots_needed(edit self, severity: Severity) {
+  claim @keeps_choice_of(old self)
+  claim if old @coverage[Int(severity)].slots_needed <= @dump.ring.capacity {
+    @ring.capacity == old @coverage[Int(severity)].slots_needed
+  } else {
+    @keeps_rows_of(old self) and not @complaint.is_empty()
+  }
+
   (needed, most) = (@coverage[Int(severity)].slots_needed, @dump.ring.capacity)
   if needed <= most {
     @replay(Size(needed))

@@ -15,6 +15,16 @@ spec fn App.keeps_choice_of(self, earlier: App) -> Bool {
   earlier.choice() is none or @choice() == earlier.choice()
 }
 
+// The counts, the rows and the selected one are all as they were.
+spec fn App.keeps_rows_of(self, earlier: App) -> Bool {
+  @ring.value == earlier.ring.value
+    and @filter == earlier.filter
+    and @rows.value == earlier.rows.value
+    and @totals == earlier.totals
+    and @selected == earlier.selected
+    and @hidden_choice == earlier.hidden_choice
+}
+
 spec fn App.selected_boot(self) -> Int? { @rows.value.get(@selected)?.boot }
 
 // Whatever a filter or a replay hides, each row has the boot that it has in the whole dump. The
