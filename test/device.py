@@ -101,6 +101,12 @@ def check_against_a_plain_device():
     viewer.press("", f"0d 00:01:39.000 {SEVERITIES[ring[99]]} {names[ring[99]]} 99")
     viewer.press("\t", *summary(ring))
     viewer.press("r12\r", *summary(kept_by(12)))
+
+    severe = written[2] + written[3]
+    viewer.press("\t", f"fault {written[3]} 0 start {written[3]}")
+    viewer.press("rwarning\r", f"warning {written[2]} 0 start {severe}", f"{severe} slots used")
+    viewer.press("rdebug\r", "That needs 140,000 slots, and the device has 100.")
+    viewer.press("\x15100\r", f"debug {written[0]:,} {written[0]:,} never 140,000")
     viewer.quit()
 
 
@@ -118,9 +124,12 @@ def check_a_large_dump():
     viewer = Viewer("large.ring")
     viewer.press("", totals(count), "3257812d 05:31:50.655 fault brownout 4294967295")
     viewer.press("t1d\r", "1d 00:00:00.000 debug event_20866 0")
-    viewer.press("r1000\r", totals(1000))
+    viewer.press("rdebug\r", f"That needs {most * (types - 1) + 1:,} slots,")
+    viewer.press("\x151000\r", totals(1000), "Complete from here on.")
     viewer.press("\t", f"event_0 {most:,} 0 {most:,}")
     viewer.press("/brwn\r", "1 written = 1 retained + 0 lost")
+    viewer.press("\t", "Severity Written Lost", "fault 1 0")
+    viewer.press("\r", "fault brownout 4294967295", "Complete from here on.")
     viewer.quit()
 
 
@@ -137,7 +146,11 @@ def check_a_boot_for_every_entry():
     viewer.press("/brwn\r", "499 3257812d 05:31:50.157 fault brownout 498")
     viewer.press("tb500 00:10\r", "Boot 500 has no entries shown.")
     viewer.press("\x15b1 00:10\r", "1 3257812d 05:31:50.655 fault brownout 0")
-    viewer.press("r1\r", f"{(count - 1) // 2 * 2 + 1} 3257812d")
+    last = (count - 1) // 2 * 2 + 1
+    viewer.press("r1\r", f"{last} 3257812d")
+    viewer.press("\t\t", f"{(count + 1) // 2 - 1:,} b{last} 3257812d")
+    viewer.press("rfault\r", f"fault {(count + 1) // 2:,} 0 start")
+    viewer.press("\r", "1 3257812d 05:31:50.655 fault brownout 0", "Complete from here on.")
     viewer.quit()
 
 
@@ -145,6 +158,9 @@ def check_the_sample():
     with open("sample.ring", "wb") as file:
         subprocess.run([PROGRAM, "--sample"], stdout=file, check=True)
     viewer = Viewer("sample.ring")
+    viewer.press("\t\t", "debug 215,968 215,597 2d 23:52:19.164 216,621")
+    viewer.press("\x1b[B" * 3 + "\r", "2d 23:52:19.164 debug radio_poll", "Complete from here on.")
+    viewer.press("\x1b[A", "May be missing here: debug.")
     viewer.press("/brwn\r", "11 written = 11 retained + 0 lost")
     viewer.quit()
 
