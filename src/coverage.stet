@@ -34,19 +34,7 @@ fn first_of_each_rank(entries: [Entry]) -> [Size?; 4] {
   claim every rank in 0..4 { is_first_of_rank(entries, result[rank], rank) }
 
   var firsts: [Size?; 4] = [none; 4]
-  for at, entry in reverse entries {
-    invariant every rank in 0..4 {
-      if firsts[rank] is some(first) {
-        at <= first < entries.size
-          and entries[first].rank() == rank
-          and every before in at..first { entries[before].rank() != rank }
-      } else {
-        every later in at..entries.size { entries[later].rank() != rank }
-      }
-    }
-
-    firsts[entry.rank()] = at
-  }
+  for at, entry in reverse entries { firsts[entry.rank()] = at }
 
   firsts
 }
@@ -67,9 +55,6 @@ fn of_rank(
     invariant written == written_among(types, ring, event, rank, rank)
     invariant written + written_above == written_among(types, ring, event, rank, 3)
     invariant lost == lost_among(types, ring, event, rank) and lost >= 0
-    invariant (lost == 0) == every earlier in 0..event {
-      Int(types[earlier].severity) != rank or ring.tallies[earlier].lost == 0
-    }
 
     if Int(types[event].severity) > rank { written_above += tally.written.total() }
     if Int(types[event].severity) == rank {

@@ -38,11 +38,7 @@ fn mark(ring: Ring, events: [Size]) -> List<Bool> {
   claim every event in 0..result.size { result[event] == events.has(event) }
 
   var is_wanted = List.filled(ring.tallies.size, false)
-  for at, event in events {
-    invariant every other in 0..is_wanted.size { is_wanted[other] == events[..at].has(other) }
-
-    is_wanted[event] = true
-  }
+  for event in events { is_wanted[event] = true }
 
   is_wanted
 }
