@@ -69,6 +69,8 @@ None.
   has lost entries, and it's complete from `unknown`, `never`, or an entry that was written after
   the selected one, even one that the filter hides. While the chosen entry is hidden, the line is
   about the row that's selected in its place. With no rows, there's no line.
+- Under the warning, Slots needed is still that of a ring that follows the drop rule. A replay of
+  that size may show losses all the same, since it can't bring back what the device lost.
 - A severity's name at `r`'s prompt, in lower case, replays with its Slots needed. If the device has
   fewer, it's refused with "That needs 216,621 slots, and the device has 1,024." The prompt stays
   open and nothing changes.

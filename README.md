@@ -2,7 +2,7 @@
 
 A full-screen viewer for a dump of a field device's event ring. A full ring drops the oldest entry
 of the lowest severity. The viewer shows what's left, exactly how many of each event were written
-and lost, and what a smaller ring would have kept.
+and lost, where the record is complete, and what a smaller ring would have kept.
 
     stet build -o tmp/ringview
     tmp/ringview --sample > tmp/sample.ring    # a made-up device, after three days
@@ -10,15 +10,49 @@ and lost, and what a smaller ring would have kept.
 
 | Key | What it does |
 |-|-|
-| Tab | Switches between the entries and the summary |
+| Tab | Goes from Entries to Summary to Coverage, and back to Entries |
 | Up, Down, Page Up, Page Down, Home, End | Move by rows |
 | Left, Right | Move by a step of time. `s` changes the step, from a second to a day |
 | `t` | Goes to a time, such as `1d 02:30`, in the selected entry's boot. `b2 1d 02:30` goes to boot 2 |
 | `/` | Filters by part of an event's name, such as `brwn` for brownout |
-| `r` | Replays the writes into a ring with fewer slots, such as `128` |
+| `r` | Replays the writes into a ring with fewer slots, such as `128`, or the slots that a severity needs, such as `warning` |
 | `-`, `+` | Halve or double the replayed ring |
+| Enter | On Coverage, goes to that severity's first retained entry |
 | Esc | Clears the filter, or else ends the replay |
 | `q` | Quits |
+
+## Coverage
+A stretch whose entries were lost looks just like a quiet one. The Coverage page tells them apart.
+This is the sample's:
+
+| Severity | Written | Lost | Complete from | Slots needed |
+|-|-:|-:|-:|-:|
+| fault | 20 | 0 | start | 20 |
+| warning | 143 | 0 | start | 163 |
+| info | 490 | 0 | start | 653 |
+| debug | 215,968 | 215,597 | 2d 23:52:19.164 | 216,621 |
+
+Written and Lost add up the severity's event types. The table follows a replay, and a filter changes
+nothing in it, since hidden events take slots too. Complete from is the first of these that applies:
+- `start`, if the severity lost nothing.
+- `unknown`, if the dump has the warning about entries that the device should have kept.
+- `never`, if none of the severity's entries is retained.
+- The time of its first retained entry, after its boot if there's more than one, as in
+  `b2 0d 00:20:00.000`. Nothing of that severity that was written after this entry was lost.
+
+A time there relies on the device having dropped its oldest entries first. A device that dropped
+another entry of the same severity leaves no sign of it in a dump.
+
+Slots needed is the size of the smallest ring that would have lost nothing of that severity or
+above. Type `fault`, `warning`, `info` or `debug` at `r`'s prompt to replay with that many, if the
+device has them. Under the warning, that replay can still show losses, since it can't bring back
+what the device lost.
+
+On the entries' page, the line above the totals reads "Complete from here on.", or names what may
+have been lost after the selected entry, as in "May be missing here: info, debug." It names a
+severity if an event type of it matches the filter and has lost entries, and the severity is
+complete from `unknown`, `never` or an entry that was written after the selected one. That goes by
+write order and not by time, even if the filter hides that entry.
 
 ## Boots
 The device's clock restarts when it boots, so the viewer begins a new boot at each entry whose time
@@ -72,13 +106,24 @@ counter alone can't tell 5 writes from 65,541.
   row has the boot that it has in the whole dump, whatever a filter or a replay hides.
 - The chosen entry stays selected if it's among the rows after a filter or a replay. Otherwise the
   first of its boot's rows that are nearest in time is selected, or if its boot has none, the last
-  row before it, or else the first row after it. Only a move, going to a time, or accepting a filter
-  on the entries' page chooses another. Identical entries are told apart by counting from the
-  newest, and it's only tested that this finds the same write.
+  row before it, or else the first row after it. Only a move, going to a time or to a severity's
+  first retained entry, or accepting a filter on the entries' page chooses another. Identical
+  entries are told apart by counting from the newest, and it's only tested that this finds the same
+  write.
 - Going to a time leaves the selected entry's boot only for the one that was typed. Given a boot and
   a time, it selects the first of that boot's nearest rows, and stays put if the boot has no rows.
   Getting the boot and the time from what was typed is only tested.
 - A step in time stops at the first row that's far enough, or at the end.
+- Coverage's sums and each Complete from are as above for the ring that's shown, whatever the
+  filter. Given the event types that match the filter, so are the severities that the line names.
+- If the device followed the drop rule, no write of a severity was lost from its Complete from on,
+  and the line names the severity of every matching write that was lost after the selected entry.
+  That holds in a replay too, and whatever the lost writes were.
+- A ring of Slots needed that follows the drop rule loses none of the device's writes of that
+  severity or above, and any smaller ring loses one. Given a severity, a replay has just that many
+  slots, or if the device has fewer, it's refused and no row, count or chosen entry changes.
+- Turning the page or moving among Coverage's rows changes no row, count or chosen entry. Going to a
+  severity's first retained entry chooses that entry, and changes nothing if there's none.
 
 The compiler also checks that the program only reads files. These proofs are about calls that
 return. Only the decoder is proved not to panic, and that leaves out running out of memory.
@@ -90,11 +135,12 @@ these are only tested:
 - Which event types match a filter, that all of them do when there's none, and that each is listed
   once. The rows and the totals rely on these, which are compared with a plain matcher. The
   summary's order is tested by examples.
-- Reading and showing times and boots, the refusals at a prompt, the length of each step, and which
-  number of slots a key asks for.
-- What each key does and all that's drawn, including the warning, the replay's banner and the Boot
-  column. Both pages are compared with a plain device after generated filters and replays, and the
-  selection with a plain viewer's on generated clocks.
+- Reading and showing times and boots, reading a severity's name, the refusals at a prompt, the
+  length of each step, and which number of slots a key asks for.
+- What each key does and all that's drawn, including the warning, the replay's banner, the Boot
+  column and the words on Coverage and in the line. The pages and the line are compared with a plain
+  device after generated filters or replays, and the selection with a plain viewer's on generated
+  clocks.
 
 The tests include a dump of a million entries and 65,535 event types, and one of a million boots. At
 run time, a row that the screen selects is checked to exist, and the runtime lets the program read
