@@ -790,6 +790,12 @@ test "a severity that needs just the device's slots ends a replay, and one with 
   expect screen_after(["rfault\r"], exact) == screen_after(["r1\r"], exact)
 }
 
+test "under the warning, a replay by severity still counts what the device lost" {
+  expect screen_after(["rwarning\r"], ten_writes_with_room())[0].ends_with("6 of 7 slots used")
+  expect coverage_after(["rwarning\r", to_coverage], ten_writes_with_room())[1]
+    == "warning 4 1 unknown 7"
+}
+
 test "a severity that needs more slots than the device has is refused, and nothing changes" {
   pump = sample.dump()
   expect screen_after(["r162\r", "rdebug\r"], pump).last_items(2)
