@@ -1,7 +1,9 @@
 # Notes
 
 ## Open questions
-None.
+- Should `w` ever replace a dump? The ticket on saving replaces any file without asking, and rule 7
+  says that the viewer never changes a dump. Rule 7 is kept, for other dumps as well as the open
+  one, since a dump may be the only record of what a device did.
 
 ## Rules that must always hold
 1. When the ring must drop an entry, it drops the oldest entry of the lowest severity present. So
@@ -24,6 +26,9 @@ None.
 12. A ring of Slots needed loses nothing of that severity or above, and any smaller ring loses
     something.
 13. Looking at Coverage changes no row, count or chosen entry.
+14. A saved file has every row and no other, in write order.
+15. A save that fails leaves an earlier file of that name as it was.
+16. Saving changes no row, count or chosen entry.
 
 ## Other rules
 - README.md's format is the device's, and each counter carries into a 32-bit count of its wraps.
@@ -74,5 +79,12 @@ None.
 - A severity's name at `r`'s prompt, in lower case, replays with its Slots needed. If the device has
   fewer, it's refused with "That needs 216,621 slots, and the device has 1,024." The prompt stays
   open and nothing changes.
+- A save takes any file that begins with `ERNG` for a dump, even a damaged one, and is refused with
+  "Can't save pump.ring: it's a dump, which the viewer never changes." It's also refused if the name
+  is a symbolic link, or a file that can't be read, which might be a dump.
+- The prompt "Save as:" opens empty each time. If Tab turns the page while it's open, Enter still
+  saves the entries' rows.
+- "Saved 2 entries to flash.csv." takes the place of the second line of key hints. The key that
+  removes it does its usual job too. A save's messages wrap if they're too long for a line.
 - The exit code is 0 after q, 130 after Ctrl-C, 1 if the dump or the terminal can't be used, and 2
   for a wrong command line. `--sample` refuses to write to a terminal.
