@@ -10,7 +10,7 @@ import ./entry { Boot, Entry, Severity }
 import ./layout
 import ./ring { Ring }
 
-const magic = "ERNG"
+pub const magic = "ERNG"
 const version = 1
 pub const header_size = 20
 const name_size = 32

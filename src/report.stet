@@ -1,8 +1,41 @@
 // The rows as a CSV file, for a bug report or a spreadsheet.
+import file_changes
+import io
 import ./clock
+import ./dump { EventType }
 import ./entry { Entry }
 
 const heading = "boot,time,severity,event,value\n"
+
+pub type WouldReplaceDump {}
+
+WouldReplaceDump is Shown {
+  fn text(self) -> LogLine { "it's a dump, which the viewer never changes" }
+}
+
+// Writes the rows to the file of this name in the working folder, in place of any that's there.
+pub fn save(name: Str, events: [EventType], rows: [Entry]) {
+  folder = io.Folder.open_to_read(".")
+  if is_dump(folder, name) { fail WouldReplaceDump {} }
+
+  // A durable save can fail after it has replaced the earlier file, as it syncs the folder. With
+  // the syncs made here, replacing that file is the last step that can fail.
+  file_changes.save_by_writer("./{name}", durable: false, (edit out) => {
+    out.add(heading)
+    for row in rows { out.add(line(row, events[row.event].name)) }
+    out.sync()
+  })
+
+  // If this fails, the file is saved all the same, though a power cut could undo that.
+  folder.sync() catch _ {}
+}
+
+// Goes by what the file holds, so that a dump is known under any name. Fails for a link, and for
+// anything else that's there and isn't a file that can be read.
+fn is_dump(folder: io.Folder, name: Str) -> Bool {
+  file = folder.open(name) catch io.Error { reason: :missing, .. } { return false }
+  file.read_exact(0, dump.magic.size) is some(start) and start == dump.magic.bytes
+}
 
 // `event` is the name of the entry's event type.
 fn line(entry: Entry, event: Str) -> Text {

@@ -1,4 +1,9 @@
 import csv
+import file_details
+import system { FakeDisk }
+import ./fixtures { small_dump, ten_writes }
+
+with Fs, Disk, FileInfo, FileControl = FakeDisk.new()
 
 const stuck = Entry { time: 1_200_000, event: 0, severity: :warning, value: 6, boot: 2 }
 
@@ -38,4 +43,82 @@ test "a CSV reader gets back any name" (choices: List<u8>) {
     ["boot", "time", "severity", "event", "value"],
     ["2", "0d 00:20:00.000", "warning", name, "6"],
   ]
+}
+
+fn save_ten_writes(name: Str) { save(name, ten_writes().events, ten_writes().ring.entries) }
+
+const ten_writes_file = """
+  boot,time,severity,event,value
+  1,0d 00:50:00.000,fault,brownout,3
+  2,0d 00:20:00.000,fault,brownout,5
+  2,0d 00:20:00.000,warning,sag,6
+  2,0d 00:30:00.000,fault,brownout,7
+  2,0d 00:40:00.000,warning,stall,8
+  2,0d 00:55:00.000,warning,sag,10
+
+  """
+
+test "a save writes the heading and the rows in order, and they outlast a power cut" {
+  save_ten_writes("a.csv")
+  Disk.restart(each(0..10))
+  expect io.list_names(".") == ["a.csv"] and io.read_text("a.csv") == ten_writes_file
+}
+
+test "an earlier file is replaced, whatever its size or its name" {
+  name = each<Str>("a.csv", "a.ring", ".a", "my report é")
+  io.save("./{name}", each<Text>("", "ERN", "an ERNG", "x".repeat(9000)))
+  save_ten_writes(name)
+  expect io.read_text("./{name}") == ten_writes_file
+}
+
+test "a dump isn't replaced, even if it's damaged" {
+  bytes = small_dump().encode().first_items(each(4, 30, 1000)).map(byte => byte)
+  io.save("a.csv", bytes)
+  expect save_ten_writes("a.csv") fails WouldReplaceDump {}
+  expect io.read("a.csv") == bytes
+}
+
+test "a link is refused, and what it leads to is left alone" {
+  io.save("pump.ring", small_dump().encode())
+  file_details.make_symlink("pump.ring", "a.csv")
+  expect save_ten_writes("a.csv") fails io.Error { reason: :link, .. }
+  expect io.read("a.csv") == small_dump().encode()
+}
+
+test "a full disk leaves the earlier file, and no other" {
+  io.save("a.csv", "earlier")
+  Fs.free_bytes = each(0, 50)
+  expect save_ten_writes("a.csv") fails io.Error { reason: :full, .. }
+  expect io.list_names(".") == ["a.csv"] and io.read_text("a.csv") == "earlier"
+}
+
+fn is_saved(name: Str) -> Bool {
+  save_ten_writes(name) catch _ { return false }
+  true
+}
+
+test "whichever call to the disk fails, the earlier file stays just if the save fails" {
+  io.save("a.csv", "earlier")
+  calls = each(0..=40)
+  Fs.failing_calls = [calls]
+  expected = if is_saved("a.csv") { ten_writes_file } else { "earlier" }
+  if calls == 40 { expect not Fs.failing_calls.is_empty() }  // So every call has had its turn.
+  Fs.failing_calls = []
+  expect io.read_text("a.csv") == expected
+}
+
+test "whichever call to the disk fails, a dump stays" {
+  io.save("pump.ring", small_dump().encode())
+  Fs.failing_calls = [each(0..40)]
+  expect not is_saved("pump.ring")
+  Fs.failing_calls = []
+  expect io.read("pump.ring") == small_dump().encode()
+}
+
+test "a power cut during a save leaves the earlier file or the whole new one" {
+  io.save("a.csv", "earlier")
+  Disk.power_loss_after = each(0..10)
+  _ = is_saved("a.csv")
+  Disk.restart(each(0..10))
+  expect ["earlier", ten_writes_file].has(io.read_text("a.csv"))
 }
