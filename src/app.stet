@@ -1,6 +1,7 @@
 // What the viewer is showing, and what the user can do to it. It knows nothing about the screen.
 part app_proof
 
+import io
 import extra/tui
 import ./anchor { Anchor }
 import ./boots
@@ -10,6 +11,7 @@ import ./coverage { Coverage }
 import ./drop_rule { after_writes, is_lost, positions_kept }
 import ./dump { Dump }
 import ./entry { Boot, Entry, Severity, Time }
+import ./report
 import ./ring { Ring }
 import ./search
 import ./summary { Totals }
@@ -26,6 +28,7 @@ pub table Prompt | label: Str     | placeholder: Str {
   filter         | "Filter:"      | "part of an event's name"
   time           | "Go to:"       | "2d 03:15, or 03:15:20 on this day"
   slots          | "Replay with:" | "a number of slots, or fault, warning, info or debug"
+  file_name      | "Save as:"     | "a file name, such as report.csv"
 }
 
 // The state is copied at every key, so whatever grows with the dump is Frozen.
@@ -313,6 +316,7 @@ pub fn App.accept_prompt(edit self) {
     :filter => if @page is :entries { @select(@selected) }
     :time => @go_to_typed_time()
     :slots => @replay_typed_slots()
+    :file_name => @save_as_typed_name()
   }
 
   if @complaint.is_empty() { @prompt = none }
@@ -377,6 +381,27 @@ fn App.replay_slots_needed(edit self, severity: Severity) {
     @complaint =
       "That needs {"{needed}".with_commas()} slots, and the device has {most.with_commas()}."
   }
+}
+
+fn App.save_as_typed_name(edit self) {
+  name = @typed.trim()
+  if name.is_empty() or name.has('/') {
+    @complaint = "Type a file name with no folder."
+    return
+  }
+
+  report.save(name, @dump.events, @rows.value) catch e {
+    @complaint = match e {
+      io.Error(error) => "Can't save {name}: {error.reason}."
+      report.WouldReplaceDump(_) =>
+        "Can't save {name}: it's a dump, which the viewer never changes."
+    }
+
+    return
+  }
+
+  // The same name may have failed before, as when the disk was full.
+  @complaint = ""
 }
 
 pub fn App.cancel_prompt(edit self) {

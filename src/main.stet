@@ -8,6 +8,7 @@ import terminal
 import extra/term_ui as ui
 import ./app { App }
 import ./dump
+import ./report
 import ./sample
 import ./view
 
@@ -38,6 +39,8 @@ fn run_on_screen(edit app: App) -> ui.Ending {
 // Reads the header first, so that a disk image or a device that's named by mistake isn't read
 // whole.
 fn load(path: Path) -> dump.Dump {
+  claim never uses files except [files.read]
+
   var input = io.reader(path)
   _ = input.fill(dump.header_size)
   size = dump.expected_size(input.buffered())
@@ -77,8 +80,8 @@ fn write_sample() -> u8 {
 }
 
 fn main() -> u8 {
-  // The viewer never changes a dump, or any other file.
-  claim never uses files except [files.read]
+  // Loading a dump and saving the rows are all that the viewer does with files.
+  claim never uses files except [load, report.save]
 
   options = cli.read<Options>("ringview") catch e { return cli.report(e) }
   if options.file is some(file) { browse(file) } else { write_sample() }

@@ -9,10 +9,6 @@ const heading = "boot,time,severity,event,value\n"
 
 pub type WouldReplaceDump {}
 
-WouldReplaceDump is Shown {
-  fn text(self) -> LogLine { "it's a dump, which the viewer never changes" }
-}
-
 // Writes the rows to the file of this name in the working folder, in place of any that's there.
 pub fn save(name: Str, events: [EventType], rows: [Entry]) {
   folder = io.Folder.open_to_read(".")

@@ -37,6 +37,7 @@ fn commands(edit app: App) {
   if ui.is_pressed(:char('-')) { app.halve_ring() }
   if ui.is_pressed(:char('+')) { app.double_ring() }
   if app.page is :entries { time_commands(edit app) }
+  if app.page is :entries and ui.is_pressed(:char('w')) { app.open_prompt(:file_name) }
   if app.page is :coverage and ui.is_pressed(:enter) { app.go_to_first_retained() }
   if ui.is_pressed(:char('q')) { ui.quit() }
 
@@ -56,6 +57,7 @@ fn commands(edit app: App) {
       ("←→", "by {app.step.title}"),
       ("s", "change step"),
       ("t", "go to time"),
+      ("w", "save"),
     ]
     :summary => [("↑↓", "row")]
     :coverage => [("↑↓", "row"), ("Enter", "go to first retained entry")]
@@ -82,6 +84,9 @@ fn prompt_line(edit app: App, prompt: Prompt) {
 
   if app.complaint.is_empty() {
     key_hints([("Enter", "accept"), ("Esc", if prompt is :filter { "clear" } else { "cancel" })])
+  } else if prompt is :file_name {
+    // This wraps, so that a long name doesn't push the reason off the screen.
+    ui.text(app.complaint, style: Style { color: :red })
   } else {
     ui.label(app.complaint, style: Style { color: :red })
   }

@@ -1,9 +1,14 @@
 // A Session runs the view with no terminal.
+import io
+import system { FakeDisk }
 import ./counter { Counter }
-import ./dump { Dump }
+import ./dump { Dump, EventType }
+import ./entry { Entry }
 import ./fixtures { dump_after, small_dump, ten_writes, ten_writes_with_room, three_boots }
 import ./ring { Ring }
 import ./sample
+
+with Fs, Disk, FileInfo, FileControl = FakeDisk.new()
 
 const up = "\x1b[A"
 const down = "\x1b[B"
@@ -412,6 +417,8 @@ const any_keys = [
   "1d",
   "tb2 1d\r",
   "rwarning\r",
+  "w",
+  "wa.csv\r",
   "\r",
   "\t",
   "\x7f",
@@ -534,7 +541,7 @@ test "after any filters and replays, both pages show what a plain device would h
 test "the keys' hints fit in 80 columns, and show the step" {
   expect screen_after(["s"]).last_items(2) == [
     "Tab page / filter r replay - halve ring + double Esc back q quit",
-    "↑↓ row ←→ by 10m s change step t go to time",
+    "↑↓ row ←→ by 10m s change step t go to time w save",
   ]
 }
 
@@ -870,4 +877,133 @@ test "at every row, the line names each later loss, and nothing but what the rul
     names = named.map(severity => severity.name).join(", ")
     expect line == if named.is_empty() { complete } else { "May be missing here: {names}." }
   }
+}
+
+const csv_heading = "boot,time,severity,event,value"
+
+// Returns the lines of a saved file that come after its heading.
+fn saved_rows(name: Str) -> List<Text> {
+  text = io.read_text("./{name}")
+  rows = text.strip_prefix("{csv_heading}\n") else panic("it has no heading: {text}")
+  expect text.ends_with("\n")
+  rows.split('\n').map(row => "{row}")[..rows.count("\n")]
+}
+
+test "w opens its prompt on the entries' page, and Esc cancels it" {
+  expect screen_after(["wa.csv"]).last_items(2) == ["Save as: a.csv", "Enter accept Esc cancel"]
+  expect screen_after(["/brwn\r", "wa.csv", escape]) == screen_after(["/brwn\r"])
+  expect io.list_names(".").is_empty()
+}
+
+test "on the summary and on Coverage, w does nothing" {
+  page = each<Str>("\t", to_coverage)
+  expect screen_after([page, "w"], sample.dump()) == screen_after([page], sample.dump())
+}
+
+test "a save has the rows that match the filter" {
+  _ = screen_after(["/flash\r", "wflash.csv\r"], sample.dump())
+  expect saved_rows("flash.csv") == [
+    "1,0d 11:25:44.907,fault,flash_write_error,2126",
+    "1,2d 06:44:51.973,fault,flash_write_error,699",
+  ]
+}
+
+test "a save has the rows that are off the screen, and a later one replaces it" {
+  pump = sample.dump()
+  _ = screen_after(["wall.csv\r"], pump)
+  rows = saved_rows("all.csv")
+  expect rows.size == 1024 and rows.last() == "1,2d 23:59:59.054,debug,adc_sample,1831"
+
+  _ = screen_after(["r5\r", "/brwn\r", "wall.csv\r"], pump)
+  expect saved_rows("all.csv")
+    == ["1,2d 05:16:11.723,fault,brownout,2735", "1,2d 05:17:10.773,fault,brownout,2657"]
+}
+
+test "with no rows a save has only the heading, and spaces around its name are ignored" {
+  _ = screen_after(["/zzz\r", "w none.csv \r"], sample.dump())
+  expect io.list_names(".") == ["none.csv"] and io.read_text("none.csv") == "{csv_heading}\n"
+}
+
+test "a save leaves the replay, and a hidden choice to come back" {
+  pump = sample.dump()
+  expect selection_after(["rwarning\r", "wsevere.csv\r", escape], pump)
+    == "2d 23:59:59.054 debug adc_sample 1831"
+  expect saved_rows("severe.csv").size == 163
+}
+
+test "a save gives each row's boot, and quotes a name that needs it" {
+  var device = Ring.new(2, 2)
+  device.write(Entry { time: 3_000_000, event: 0, severity: :fault, value: 3 })
+  device.write(Entry { time: 1_200_000, event: 1, severity: :warning, value: 6 })
+  events = [
+    EventType { name: "brownout", severity: :fault },
+    EventType { name: `valve "B", stuck`, severity: :warning },
+  ]
+  _ = screen_after(["wa.csv\r"], fixtures.dump_of(events, device))
+  expect saved_rows("a.csv")
+    == ["1,0d 00:50:00.000,fault,brownout,3", `2,0d 00:20:00.000,warning,"valve ""B"", stuck",6`]
+}
+
+test "a name that can't be saved to stays at the prompt, and no file is made or changed" {
+  (typed, complaint) = each<(Str, Str)>(
+    ("", "Type a file name with no folder."),
+    ("  ", "Type a file name with no folder."),
+    ("out/a.csv", "Type a file name with no folder."),
+    ("./pump.ring", "Type a file name with no folder."),
+    ("reports", "Can't save reports: it's a folder."),
+    ("..", "Can't save ..: the path or the operation is invalid."),
+    (" pump.ring", "Can't save pump.ring: it's a dump, which the viewer never changes."),
+  )
+  pump = sample.dump()
+  for folder in ["out", "reports"] { io.make_folders("./{folder}") }
+  io.save("pump.ring", pump.encode())
+  before = Fs.files
+
+  screen = screen_after(["w{typed}\r"], pump)
+  expect screen[screen.size - 2].starts_with("Save as:") and screen.last() == complaint
+  expect screen_after(["w{typed}\r", escape], pump) == screen_after([], pump)
+  expect Fs.files == before
+}
+
+test "a long name doesn't hide why it can't be saved" {
+  name = "n".repeat(100)
+  io.make_folders("./{name}")
+  expect screen_after(["w{name}\r"]).join("").contains("{name}: it's a folder.")
+}
+
+test "a save that failed can be tried again with just Enter" {
+  var app = App.new("pump.ring", small_dump()), session = ui.Session.new((80, 17))
+  io.save("a.csv", "earlier")
+  Fs.free_bytes = 0
+  session.send_keys("wa.csv\r")
+  expect lines_of(render(edit session, edit app)).last_items(2)
+    == ["Save as: a.csv", "Can't save a.csv: the disk is full."]
+  expect io.read_text("a.csv") == "earlier"
+
+  Fs.free_bytes = 1_000_000
+  session.send_keys("\r")
+  _ = render(edit session, edit app)
+  expect app.prompt is none and saved_rows("a.csv").size == 6
+}
+
+test "after any filter and replay, a save has what a plain device would have kept" (
+  writes: TimedWrites,
+  number: u8,
+  typed: u8,
+) {
+  // A name matches one letter just if it has that letter.
+  (slots, filter) = (1 + number % 5, ["", "o", "t", "b", "r", "w"][typed % 6])
+  events = writes.map(write => write.1)
+  dumped = positions_kept(events, 5)
+  restarts = dumped.filter(
+    at => dumped.last_where(other => other < at) is some(before) and writes[at].0 < writes[before].0
+  )
+  kept = positions_kept(events, slots).filter(at => events[at].name.contains(filter))
+
+  dump = dump_after(5, writes.map(((second, event)) => (Int(second), event)))
+  _ = screen_after(["/{filter}\r", "r{slots}\r", "wa.csv\r"], dump)
+  expect saved_rows("a.csv") == kept.map(at => {
+    boot = 1 + restarts.count(restart => restart <= at)
+    "{boot},0d 00:00:0{writes[at].0}.000,{events[at].severity.name},{events[at].name},{at}"
+  })
 }
