@@ -70,6 +70,9 @@ pub type App {
   pub readonly prompt: Prompt? = none,
   pub readonly typed: Text = "",
   pub readonly complaint: Text = "",
+
+  // What the last key saved, if anything.
+  pub readonly confirmation: Text = "",
 }
   claim @follows_drop_rule == @dump.value.follows_drop_rule()
   claim every method { @dump.value == old @dump.value }
@@ -402,7 +405,10 @@ fn App.save_as_typed_name(edit self) {
 
   // The same name may have failed before, as when the disk was full.
   @complaint = ""
+  @confirmation = "Saved {@rows.value.size.with_noun("entry", "entries")} to {name}."
 }
+
+pub fn App.clear_confirmation(edit self) { @confirmation = "" }
 
 pub fn App.cancel_prompt(edit self) {
   if @prompt == :filter { @set_filter("") }

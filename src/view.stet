@@ -7,6 +7,12 @@ import ./tables
 
 // This runs again after every key, so change the state only inside a handler.
 pub fn show(edit app: App) {
+  // Any key removes a save's message, and then does its usual job.
+  ui.intercept_keys(_ => {
+    app.clear_confirmation()
+    false
+  })
+
   heading(app)
   if not app.follows_drop_rule {
     ui.text(
@@ -51,6 +57,10 @@ fn commands(edit app: App) {
     ("Esc", "back"),
     ("q", "quit"),
   ])
+  if not app.confirmation.is_empty() {
+    return ui.text(app.confirmation, style: Style { color: :green })
+  }
+
   key_hints(match app.page {
     :entries => [
       ("↑↓", "row"),

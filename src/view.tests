@@ -901,7 +901,8 @@ test "on the summary and on Coverage, w does nothing" {
 }
 
 test "a save has the rows that match the filter" {
-  _ = screen_after(["/flash\r", "wflash.csv\r"], sample.dump())
+  expect screen_after(["/flash\r", "wflash.csv\r"], sample.dump()).last()
+    == "Saved 2 entries to flash.csv."
   expect saved_rows("flash.csv") == [
     "1,0d 11:25:44.907,fault,flash_write_error,2126",
     "1,2d 06:44:51.973,fault,flash_write_error,699",
@@ -910,7 +911,8 @@ test "a save has the rows that match the filter" {
 
 test "a save has the rows that are off the screen, and a later one replaces it" {
   pump = sample.dump()
-  _ = screen_after(["wall.csv\r"], pump)
+  expect screen_after(["wall.csv\r"], pump).last() == "Saved 1,024 entries to all.csv."
+  expect screen_after(["wall.csv\r", up], pump) == screen_after([up], pump)
   rows = saved_rows("all.csv")
   expect rows.size == 1024 and rows.last() == "1,2d 23:59:59.054,debug,adc_sample,1831"
 
@@ -920,12 +922,15 @@ test "a save has the rows that are off the screen, and a later one replaces it" 
 }
 
 test "with no rows a save has only the heading, and spaces around its name are ignored" {
-  _ = screen_after(["/zzz\r", "w none.csv \r"], sample.dump())
+  expect screen_after(["/zzz\r", "w none.csv \r"], sample.dump()).last()
+    == "Saved 0 entries to none.csv."
   expect io.list_names(".") == ["none.csv"] and io.read_text("none.csv") == "{csv_heading}\n"
 }
 
 test "a save leaves the replay, and a hidden choice to come back" {
   pump = sample.dump()
+  expect screen_after(["rwarning\r", "wsevere.csv\r"], pump).last()
+    == "Saved 163 entries to severe.csv."
   expect selection_after(["rwarning\r", "wsevere.csv\r", escape], pump)
     == "2d 23:59:59.054 debug adc_sample 1831"
   expect saved_rows("severe.csv").size == 163
@@ -942,6 +947,23 @@ test "a save gives each row's boot, and quotes a name that needs it" {
   _ = screen_after(["wa.csv\r"], fixtures.dump_of(events, device))
   expect saved_rows("a.csv")
     == ["1,0d 00:50:00.000,fault,brownout,3", `2,0d 00:20:00.000,warning,"valve ""B"", stuck",6`]
+}
+
+test "a save's message takes the last line, and the rest of the screen is as it was" {
+  before = screen_after([up, "/batt\r"])
+  expect screen_after([up, "/batt\r", "wone.csv\r"])
+    == before[..before.size - 1] + ["Saved 1 entry to one.csv."]
+}
+
+test "any key removes a save's message, and does what it would have done" {
+  key = each<Str>(up, down, left, escape, "x", "\r", "\t", "-", "/", "w")
+  expect screen_after(["wa.csv\r", key]) == screen_after([key])
+  expect screen_after(["wa.csv\r{key}"]) == screen_after([key])
+}
+
+test "if Tab turns the page at the prompt, Enter still saves the entries" {
+  expect screen_after(["wa.csv", "\t", "\r"]).last() == "Saved 6 entries to a.csv."
+  expect saved_rows("a.csv").size == 6
 }
 
 test "a name that can't be saved to stays at the prompt, and no file is made or changed" {
