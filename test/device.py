@@ -4,11 +4,13 @@
 SLOTS sets the size of the large dumps.
 """
 import collections
+import csv
 import fcntl
 import os
 import pty
 import random
 import re
+import resource
 import select
 import struct
 import subprocess
@@ -37,6 +39,16 @@ def slot(ms, event, value):
     return ms.to_bytes(6, "little") + struct.pack("<HI", event, value)
 
 
+def clock(ms):
+    days, hours, minutes = ms // 86_400_000, ms // 3_600_000 % 24, ms // 60_000 % 60
+    return f"{days}d {hours:02}:{minutes:02}:{ms // 1000 % 60:02}.{ms % 1000:03}"
+
+
+def contents(path):
+    with open(path, "rb") as file:
+        return file.read()
+
+
 class Viewer:
     def __init__(self, path):
         self.keyboard, terminal = pty.openpty()
@@ -50,6 +62,15 @@ class Viewer:
         os.write(self.keyboard, keys.encode() + b"\x0c")
         self.wait_for(*texts)
 
+    def save(self, name):
+        """Returns the saved file's rows, as Python's own CSV reader gets them."""
+        self.press(f"w{name}", f"Save as: {name}")
+        self.press("\r", "w save")
+        with open(name, encoding="utf-8", newline="") as file:
+            rows = csv.reader(file, strict=True)
+            assert next(rows) == ["boot", "time", "severity", "event", "value"]
+            yield from rows
+
     def wait_for(self, *texts):
         output, words, start = b"", "", time.monotonic()
         while not all(f" {text} " in words for text in texts):
@@ -61,6 +82,11 @@ class Viewer:
             plain = re.sub(r"\x1b\[[0-9;?]*[A-Za-z]|┃", " ", unstyled)
             words = f" {' '.join(plain.split())} "
         print(f"{time.monotonic() - start:6.2f} s  {texts[0]}")
+
+    def cancel(self):
+        # Nothing may follow Esc at once, or the two are read as Alt and a key.
+        os.write(self.keyboard, b"\x1b")
+        self.wait_for("w save")
 
     def quit(self):
         os.write(self.keyboard, b"q")
@@ -141,6 +167,12 @@ def check_a_boot_for_every_entry():
 
     viewer = Viewer("boots.ring")
     viewer.press("", "Boot Time Severity Event Value", f"{count} 3257812d")
+    saved = 0
+    for at, row in enumerate(viewer.save("boots.csv")):
+        name, severity, _ = events[at % 2]
+        assert row == [str(at + 1), clock(latest - at), SEVERITIES[severity], name, str(at)], row
+        saved += 1
+    assert saved == count
     viewer.press(f"tb{count + 1} 00:10\r", f"Type a boot from 1 to {count}.")
     viewer.press("\x15b500 00:10\r", "500 3257812d 05:31:50.156 debug tick 499")
     viewer.press("/brwn\r", "499 3257812d 05:31:50.157 fault brownout 498")
@@ -165,7 +197,42 @@ def check_the_sample():
     viewer.quit()
 
 
+def check_saving_beside_dumps():
+    names = ['valve "B", stuck', "two\r\nlines", "ไฟดับ"]
+    slots = b"".join(slot(at * 1000, at % 3, at) for at in range(300))
+    os.makedirs("archive")
+    os.makedirs("desk")
+    save_dump("archive/pump.ring", [(name, 2, 100) for name in names], 300, slots, 7)
+    dump = contents("archive/pump.ring")
+
+    # The viewer may edit the folder that it starts in, and this dump is linked in from outside it.
+    os.chdir("desk")
+    os.symlink("../archive/pump.ring", "latest.ring")
+    os.link("../archive/pump.ring", "pump.ring")
+    os.mkfifo("pipe")
+    viewer = Viewer("latest.ring")
+    viewer.press("wlatest.ring\r", "Can't save latest.ring: it's a symbolic link,")
+    viewer.press("\x15pump.ring\r", "Can't save pump.ring: it's a dump,")
+    viewer.press("\x15pipe\r", "Can't save pipe: it's a pipe,")
+    viewer.cancel()
+    assert list(viewer.save("a.csv")) == [
+        ["1", clock(at * 1000), "warning", names[at % 3], str(at)] for at in range(300)
+    ]
+
+    # With this limit, the next save fails partway through.
+    earlier = contents("a.csv")
+    resource.prlimit(viewer.process.pid, resource.RLIMIT_FSIZE, (5000, 5000))
+    viewer.press("wa.csv\r", "Can't save a.csv: it's too large.")
+    viewer.cancel()
+    viewer.quit()
+    assert contents("a.csv") == earlier
+    assert contents("latest.ring") == contents("pump.ring") == dump
+    assert sorted(os.listdir()) == ["a.csv", "latest.ring", "pipe", "pump.ring"]
+    os.chdir("..")
+
+
 check_against_a_plain_device()
 check_a_large_dump()
 check_a_boot_for_every_entry()
 check_the_sample()
+check_saving_beside_dumps()

@@ -34,6 +34,8 @@ fn main() {
   wait_for(terminal, edit screen, "1,024 of 1,024 slots used")
   terminal.add("\x1b[H".bytes)
   wait_for(terminal, edit screen, "0d 00:")
+  terminal.add("wall.csv\r".bytes)
+  wait_for(terminal, edit screen, "Saved 1,024 entries to all.csv.")
   terminal.add("q".bytes)
 
   // Read to the end, since it can't end while the terminal's buffer is full.
