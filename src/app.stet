@@ -287,6 +287,8 @@ pub fn App.go_back(edit self) {
 }
 
 pub fn App.open_prompt(edit self, prompt: Prompt) {
+  claim @keeps_rows_of(old self)
+
   (@prompt, @complaint) = (prompt, "")
   @typed = if prompt is :filter { @filter } else { "" }
 }
@@ -295,6 +297,7 @@ pub fn App.open_prompt(edit self, prompt: Prompt) {
 pub fn App.set_typed(edit self, typed: Str) {
   claim @filter == if old @prompt == :filter { typed } else { old @filter }
   claim @ring.value == old @ring.value
+  claim if old @prompt == :file_name { @keeps_rows_of(old self) }
 
   (@typed, @complaint) = (typed, "")
   if @prompt == :filter { @set_filter(typed) }
@@ -312,6 +315,9 @@ pub fn App.accept_prompt(edit self) {
     @selected_boot() == (old self).selected_boot()
       or @selected_boot() == clock.cut_boot(old @typed).0?.to_int()
   }
+
+  // Saving changes no row, count or chosen entry, whether or not it succeeds.
+  claim if old @prompt == :file_name { @keeps_rows_of(old self) }
 
   prompt = @prompt else return
   match prompt {
@@ -387,6 +393,15 @@ fn App.replay_slots_needed(edit self, severity: Severity) {
 }
 
 fn App.save_as_typed_name(edit self) {
+  claim @keeps_rows_of(old self)
+
+  // What's saved is the rows, and the prompt closes just if that succeeded.
+  claim before report.save(name, events, rows) {
+    name == old @typed.trim() and events == old @dump.events and rows == old @rows.value
+  }
+
+  claim @complaint.is_empty() == report.save returned _
+
   name = @typed.trim()
   if name.is_empty() or name.has('/') {
     @complaint = "Type a file name with no folder."
@@ -408,9 +423,15 @@ fn App.save_as_typed_name(edit self) {
   @confirmation = "Saved {@rows.value.size.with_noun("entry", "entries")} to {name}."
 }
 
-pub fn App.clear_confirmation(edit self) { @confirmation = "" }
+pub fn App.clear_confirmation(edit self) {
+  claim @keeps_rows_of(old self)
+
+  @confirmation = ""
+}
 
 pub fn App.cancel_prompt(edit self) {
+  claim if old @prompt == :file_name { @keeps_rows_of(old self) }
+
   if @prompt == :filter { @set_filter("") }
   @prompt = none
 }

@@ -1,5 +1,5 @@
 // The rows as a CSV file, for a bug report or a spreadsheet.
-import file_changes
+import file_changes { Writer }
 import io
 import ./clock
 import ./dump { EventType }
@@ -11,6 +11,32 @@ pub type WouldReplaceDump {}
 
 // Writes the rows to the file of this name in the working folder, in place of any that's there.
 pub fn save(name: Str, events: [EventType], rows: [Entry]) {
+  // The file has the heading, and then a line for every row and no other, in order.
+  claim before Writer.add(_, bytes) {
+    if Writer.add.calls.size == 0 {
+      bytes == heading.bytes
+    } else {
+      rows.get(Writer.add.calls.size - 1) is some(row)
+        and bytes == line(row, events[row.event].name).bytes
+    }
+  }
+
+  claim if succeeds {
+    Writer.add.calls.size == 1 + rows.size and Writer.add never failed
+  }
+
+  // The one step that replaces a file is never taken for a dump, and a save fails just if that step
+  // isn't completed.
+  claim never uses files except [
+    files.read,
+    file_changes.save_by_writer,
+    Writer.add,
+    Writer.sync,
+    io.Folder.sync,
+  ]
+  claim before file_changes.save_by_writer(_, _, _) { is_dump(name: name) returned false }
+  claim succeeds == file_changes.save_by_writer returned _
+
   folder = io.Folder.open_to_read(".")
   if is_dump(folder, name) { fail WouldReplaceDump {} }
 
