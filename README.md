@@ -17,9 +17,28 @@ and lost, where the record is complete, and what a smaller ring would have kept.
 | `/` | Filters by part of an event's name, such as `brwn` for brownout |
 | `r` | Replays the writes into a ring with fewer slots, such as `128`, or the slots that a severity needs, such as `warning` |
 | `-`, `+` | Halve or double the replayed ring |
+| `w` | On Entries, saves the rows to a CSV file |
 | Enter | On Coverage, goes to that severity's first retained entry |
 | Esc | Clears the filter, or else ends the replay |
 | `q` | Quits |
+
+## Saving the rows
+On the entries' page, `w` asks for a name, and Enter saves to the file of that name in the folder
+where the viewer was started. Spaces around the name are ignored, and it can't have a `/`. A file
+that's already there is replaced without asking, unless it's a dump or a symbolic link. A save that
+fails says why, and leaves the earlier file as it was.
+
+The file is CSV in UTF-8, and each line ends with a line feed. After the heading, it has a line for
+each row under the current filter and replay, on the screen or not, in write order:
+
+    boot,time,severity,event,value
+    1,0d 00:50:00.000,fault,brownout,3
+    2,0d 00:20:00.000,warning,"valve ""B"", stuck",6
+
+The boot is always given, and times read as on the screen. An event's name is whole. If it has a
+comma, a double quote, a line feed or a carriage return, it's put in double quotes, and its own are
+doubled. Nothing else is done to it, so a spreadsheet may take a name that begins with `=`, `+`, `-`
+or `@` for a formula.
 
 ## Coverage
 A stretch whose entries were lost looks just like a quiet one. The Coverage page tells them apart.
@@ -124,9 +143,17 @@ counter alone can't tell 5 writes from 65,541.
   slots, or if the device has fewer, it's refused and no row, count or chosen entry changes.
 - Turning the page or moving among Coverage's rows changes no row, count or chosen entry. Going to a
   severity's first retained entry chooses that entry, and changes nothing if there's none.
+- A save that succeeds has written the heading and then one line for each row and no other, in
+  order. The text of each line is only tested.
+- A save goes ahead only if the check for a dump found none, and it's reported as failed just when
+  the library's call that replaces the file wasn't made or failed. The check itself is only tested,
+  and so is that a failed call leaves the earlier file as it was.
+- Opening the prompt for a save, typing a name, canceling, saving and removing the message change no
+  row, count or chosen entry, whether or not the save succeeds.
 
-The compiler also checks that the program only reads files. These proofs are about calls that
-return. Only the decoder is proved not to panic, and that leaves out running out of memory.
+The compiler also checks that only loading and saving use files, and that loading only reads. These
+proofs are about calls that return. Only the decoder is proved not to panic, and that leaves out
+running out of memory.
 
 ## What's only tested or checked
 The proofs start at the bytes that are given to the decoder, and stop at the viewer's state. So
@@ -137,11 +164,15 @@ these are only tested:
   summary's order is tested by examples.
 - Reading and showing times and boots, reading a severity's name, the refusals at a prompt, the
   length of each step, and which number of slots a key asks for.
+- Which file a save goes to, and its messages. Saves are tried with each call to the disk failing in
+  turn, a full disk and power cuts. The file is compared with a plain device's rows, and read back
+  by two CSV readers.
 - What each key does and all that's drawn, including the warning, the replay's banner, the Boot
   column and the words on Coverage and in the line. The pages and the line are compared with a plain
   device after generated filters or replays, and the selection with a plain viewer's on generated
   clocks.
 
-The tests include a dump of a million entries and 65,535 event types, and one of a million boots. At
-run time, a row that the screen selects is checked to exist, and the runtime lets the program read
-the dump that it's given, and write no file.
+The tests include a dump of a million entries and 65,535 event types, and one of a million boots,
+which is also saved. At run time, a row that the screen selects is checked to exist, and the runtime
+lets the program write only inside the folder where it was started. It doesn't limit what's read, so
+that a dump can be linked into that folder from elsewhere.
