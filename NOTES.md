@@ -82,6 +82,7 @@
 - A save takes any file that begins with `ERNG` for a dump, even a damaged one, and is refused with
   "Can't save pump.ring: it's a dump, which the viewer never changes." It's also refused if the name
   is a symbolic link, or a file that can't be read, which might be a dump.
+- A save counts as done once the new file is in place, even if its folder then can't be synced.
 - The prompt "Save as:" opens empty each time. If Tab turns the page while it's open, Enter still
   saves the entries' rows.
 - "Saved 2 entries to flash.csv." takes the place of the second line of key hints. The key that
