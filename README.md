@@ -102,6 +102,10 @@ Each 16-bit write counter carries into its 32-bit count of wraps, and exact coun
 counter alone can't tell 5 writes from 65,541.
 
 ## What's proved
+The proofs take a dump's counters as true. Lost is the number written less the number retained, so
+if a device undercounts, the viewer shows too few losses and may call the record complete.
+
+The ring:
 - A write drops nothing while there's room. Otherwise it drops just the oldest entry of the lowest
   severity, counting the new one, and the rest stay in write order.
 - Each write is counted once, even as its counter wraps. For every event type, in a ring that's
@@ -109,51 +113,62 @@ counter alone can't tell 5 writes from 65,541.
 - A batch of writes leaves the same ring as writing them one at a time.
 - If the device followed the drop rule, a replay keeps just the entries that a smaller ring would
   have kept of all its writes, whatever the lost ones were.
-- Decoding accepts just the bytes that follow the format above, have the right checksum, and hold no
-  more of an event than its counter says were written. It doesn't panic on any others. The entries
-  come out in write order from the oldest slot, each with its event type's severity, and the names
-  and counts are the dump's own.
+
+Reading a dump:
+- A dump is accepted just when it follows the format above, has the right checksum, and holds no
+  more of an event than its counter says were written. No bytes make the decoder panic.
+- The entries come out in write order, each with its event type's severity, and the names and counts
+  are the dump's own.
 - A dump is marked for the warning just when it lost an entry that it had room for, or one more
-  severe than an entry that it kept. A device that follows the drop rule is never marked. An
-  unmarked dump is one that the rule could have left, which doesn't show that the device followed
-  it.
-- Whatever the user does, the viewer's dump is unchanged, and its ring is what that many slots keep
-  of the dump. Given the event types that match the filter, its rows are all of their entries in
-  that ring and no others, in order, and its totals are the sums of their counts. Typing a filter
-  changes no count. A replay's count of further lost entries is the sum of each event type's.
-- A decoded dump's boots are numbered as above, so a clock that never goes back has just one. Every
-  row has the boot that it has in the whole dump, whatever a filter or a replay hides.
-- The chosen entry stays selected if it's among the rows after a filter or a replay. Otherwise the
-  first of its boot's rows that are nearest in time is selected, or if its boot has none, the last
-  row before it, or else the first row after it. Only a move, going to a time or to a severity's
-  first retained entry, or accepting a filter on the entries' page chooses another. Identical
-  entries are told apart by counting from the newest, and it's only tested that this finds the same
-  write.
-- Going to a time leaves the selected entry's boot only for the one that was typed. Given a boot and
-  a time, it selects the first of that boot's nearest rows, and stays put if the boot has no rows.
-  Getting the boot and the time from what was typed is only tested.
+  severe than an entry that it kept. A device that follows the drop rule is never marked, but one
+  that breaks it may go unmarked.
+- Boots are numbered as above, so a clock that never goes back has just one. No filter or replay
+  changes an entry's boot.
+
+Browsing:
+- Nothing that the user does changes the dump in memory. The ring that's shown is always what its
+  number of slots keeps of that dump.
+- The rows are all of that ring's entries of the matching event types and no others, in order, and
+  the totals add up those types' counts. Which types match a filter is only tested.
+- A filter changes no event's counts. A replay's count of further lost entries is the sum of each
+  event type's.
+- After a filter or a replay, the chosen entry stays selected if it's among the rows. If it's
+  hidden, the nearest in time of its boot's rows is selected, or the first of several. If its boot
+  has no rows, it's the last row before it, or else the first row after it. Telling identical
+  entries apart is only tested.
+- The chosen entry changes only with a move, going to a time or to a severity's first retained
+  entry, or accepting a filter on the entries' page.
+- Going to a time stays in the selected entry's boot, unless another was typed. It selects the
+  boot's nearest row, or the first of several, and stays put if the boot has no rows. Reading what
+  was typed is only tested.
 - A step in time stops at the first row that's far enough, or at the end.
-- Coverage's sums and each Complete from are as above for the ring that's shown, whatever the
-  filter. Given the event types that match the filter, so are the severities that the line names.
+
+Coverage:
+- The sums and each Complete from are as above for the ring that's shown, whatever the filter. So
+  are the severities that the line under the entries names, given the matching event types.
 - If the device followed the drop rule, no write of a severity was lost from its Complete from on,
   and the line names the severity of every matching write that was lost after the selected entry.
-  That holds in a replay too, and whatever the lost writes were.
+  That holds in a replay too.
 - A ring of Slots needed that follows the drop rule loses none of the device's writes of that
-  severity or above, and any smaller ring loses one. Given a severity, a replay has just that many
-  slots, or if the device has fewer, it's refused and no row, count or chosen entry changes.
+  severity or above, and any smaller ring loses one.
+- A replay by severity has just that many slots. If the device has fewer, it's refused, and no row,
+  count or chosen entry changes.
 - Turning the page or moving among Coverage's rows changes no row, count or chosen entry. Going to a
   severity's first retained entry chooses that entry, and changes nothing if there's none.
-- A save that succeeds has written the heading and then one line for each row and no other, in
-  order. The text of each line is only tested.
-- A save goes ahead only if the check for a dump found none, and it's reported as failed just when
-  the library's call that replaces the file wasn't made or failed. The check itself is only tested,
-  and so is that a failed call leaves the earlier file as it was.
-- Opening the prompt for a save, typing a name, canceling, saving and removing the message change no
-  row, count or chosen entry, whether or not the save succeeds.
 
-The compiler also checks that only loading and saving use files, and that loading only reads. These
-proofs are about calls that return. Only the decoder is proved not to panic, and that leaves out
-running out of memory.
+Saving:
+- A save that succeeds has written the heading and then one line for each row and no other, in
+  order. The text of the heading and of each line, including its quotes, is only tested.
+- A save is reported as failed just when it was refused or writing the file failed. That the earlier
+  file is then left as it was is only tested.
+- A save first checks whether the name is a dump's, and writes nothing if so. Recognizing a dump is
+  only tested. The check is made once, so a dump that's put there while the save is running is
+  replaced.
+- No step of a save changes a row, count or chosen entry, whether it succeeds, fails or is canceled.
+
+The compiler also checks that only loading and saving use files, and that loading only reads. Only
+the decoder is proved not to panic, and that leaves out running out of memory. The other proofs say
+nothing about a call that panics.
 
 ## What's only tested or checked
 The proofs start at the bytes that are given to the decoder, and stop at the viewer's state. So
