@@ -1,4 +1,5 @@
 // A Session runs the view with no terminal.
+import gzip
 import io
 import system { FakeDisk }
 import ./counter { Counter }
@@ -985,6 +986,26 @@ test "a name that can't be saved to stays at the prompt, and no file is made or 
   expect screen[screen.size - 2].starts_with("Save as:") and screen.last() == complaint
   expect screen_after(["w{typed}\r", escape], pump) == screen_after([], pump)
   expect Fs.files == before
+}
+
+test "a file that isn't a saved report is refused, and left as it was" {
+  pump = sample.dump()
+  (name, contents) = each<(Str, List<u8>)>(
+    ("pump.ring.gz", gzip.compress(pump.encode())),
+    ("damaged.ring", concat(["\x00\x00\x00\x00", pump.encode()[4..]])),
+    ("empty.csv", []),
+    ("short.csv", copy "boot,time\n".bytes),
+  )
+  io.save("./{name}", contents)
+  expect screen_after(["w{name}\r"], pump).last_items(2)
+    == ["Save as: {name}", "Can't save {name}: it's already there, and isn't a saved report."]
+  expect io.list_names(".") == [name] and io.read("./{name}") == contents
+}
+
+test "a report that has only the heading is replaced" {
+  expect screen_after(["/zzz\r", "wr.csv\r", escape, "wr.csv\r"], sample.dump()).last()
+    == "Saved 1,024 entries to r.csv."
+  expect saved_rows("r.csv").size == 1024
 }
 
 test "a long name doesn't hide why it can't be saved" {
