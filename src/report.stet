@@ -55,6 +55,16 @@ pub fn save(name: Str, events: [EventType], rows: [Entry]) {
 // Goes by what the file holds, so that a dump is known under any name. Fails for a link, and for
 // anything else that's there and isn't a file that can be read.
 fn is_dump(folder: io.Folder, name: Str) -> Bool {
+  // All that passes is a name that's free, or a file that begins with a report's heading.
+  claim every contents: List<u8> {
+    if succeeds
+        and not result
+        and io.Folder.open returned _
+        and io.holds(folder.name_of(name), contents) {
+      contents.starts_with(heading)
+    }
+  }
+
   file = folder.open(name) catch io.Error { reason: :missing, .. } { return false }
   file.read_exact(0, dump.magic.size) is some(start) and start == dump.magic.bytes
 }

@@ -97,6 +97,18 @@ fn is_saved(name: Str) -> Bool {
   true
 }
 
+test "whatever a file holds, it's replaced just if it begins with a report's first line" (
+  kept: u8,
+  rest: List<u8>,
+) {
+  first_line = "boot,time,severity,event,value\n"
+  contents = concat([first_line.first_bytes(kept), rest])
+  io.save("a.csv", contents)
+  is_report = contents.starts_with(first_line)
+  expect is_saved("a.csv") == is_report and io.list_names(".") == ["a.csv"]
+  expect io.read("a.csv") == if is_report { ten_writes_file.bytes } else { contents }
+}
+
 test "whichever call to the disk fails, the earlier file stays just if the save fails" {
   io.save("a.csv", "earlier")
   calls = each(0..=40)
