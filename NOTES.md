@@ -1,10 +1,5 @@
 # Notes
 
-## Open questions
-- Should `w` ever replace a dump? The ticket on saving replaces any file without asking, and rule 7
-  says that the viewer never changes a dump. Rule 7 is kept, for other dumps as well as the open
-  one, since a dump may be the only record of what a device did.
-
 ## Rules that must always hold
 1. When the ring must drop an entry, it drops the oldest entry of the lowest severity present. So
    nothing is lost while there's room, and nothing is lost to make room for something less severe.
@@ -29,6 +24,7 @@
 14. A saved file has every row and no other, in write order.
 15. A save that fails leaves an earlier file of that name as it was.
 16. Saving changes no row, count or chosen entry.
+17. A save replaces nothing but an earlier report.
 
 ## Other rules
 - README.md's format is the device's, and each counter carries into a 32-bit count of its wraps.
@@ -80,8 +76,10 @@
   fewer, it's refused with "That needs 216,621 slots, and the device has 1,024." The prompt stays
   open and nothing changes.
 - A save takes any file that begins with `ERNG` for a dump, even a damaged one, and is refused with
-  "Can't save pump.ring: it's a dump, which the viewer never changes." It's also refused if the name
-  is a symbolic link, or a file that can't be read, which might be a dump.
+  "Can't save pump.ring: it's a dump, which the viewer never changes." Any other file that isn't a
+  report, even an empty or read-only one, gets "Can't save pump.ring.gz: it's already there, and
+  isn't a saved report." A symbolic link, a folder or a file that can't be read is refused with the
+  system's reason.
 - A save counts as done once the new file is in place, even if its folder then can't be synced.
 - The prompt "Save as:" opens empty each time. If Tab turns the page while it's open, Enter still
   saves the entries' rows.

@@ -24,9 +24,10 @@ and lost, where the record is complete, and what a smaller ring would have kept.
 
 ## Saving the rows
 On the entries' page, `w` asks for a name, and Enter saves to the file of that name in the folder
-where the viewer was started. Spaces around the name are ignored, and it can't have a `/`. A file
-that's already there is replaced without asking, unless it's a dump or a symbolic link. A save that
-fails says why, and leaves the earlier file as it was.
+where the viewer was started. Spaces around the name are ignored, and it can't have a `/`. An
+earlier report is replaced without asking. That's a file that begins with the heading below and a
+line feed. Anything else that has the name is refused, even an empty file or a symbolic link. A save
+that fails says why, and leaves the earlier file as it was.
 
 The file is CSV in UTF-8, and each line ends with a line feed. After the heading, it has a line for
 each row under the current filter and replay, on the screen or not, in write order:
@@ -161,8 +162,8 @@ Saving:
   order. The text of the heading and of each line, including its quotes, is only tested.
 - A save is reported as failed just when it was refused or writing the file failed. That the earlier
   file is then left as it was is only tested.
-- A save first checks whether the name is a dump's, and writes nothing if so. Recognizing a dump is
-  only tested. The check is made once, so a dump that's put there while the save is running is
+- A save first checks that the name is free, or that its file begins with the heading, and writes
+  nothing otherwise. The check is made once, so a dump that's put there while the save is running is
   replaced.
 - No step of a save changes a row, count or chosen entry, whether it succeeds, fails or is canceled.
 

@@ -411,8 +411,7 @@ fn App.save_as_typed_name(edit self) {
   report.save(name, @dump.events, @rows.value) catch e {
     @complaint = match e {
       io.Error(error) => "Can't save {name}: {error.reason}."
-      report.WouldReplaceDump(_) =>
-        "Can't save {name}: it's a dump, which the viewer never changes."
+      report.InTheWay(file) => "Can't save {name}: {file.reason}."
     }
 
     return

@@ -7,9 +7,13 @@ import ./entry { Entry }
 
 const heading = "boot,time,severity,event,value\n"
 
-pub type WouldReplaceDump {}
+// What has the name that a save was refused for.
+pub table InTheWay | reason: Str {
+  dump             | "it's a dump, which the viewer never changes"
+  other_file       | "it's already there, and isn't a saved report"
+}
 
-// Writes the rows to the file of this name in the working folder, in place of any that's there.
+// Writes the rows to the file of this name in the working folder, in place of an earlier report.
 pub fn save(name: Str, events: [EventType], rows: [Entry]) {
   // The file has the heading, and then a line for every row and no other, in order.
   claim before Writer.add(_, bytes) {
@@ -25,8 +29,8 @@ pub fn save(name: Str, events: [EventType], rows: [Entry]) {
     Writer.add.calls.size == 1 + rows.size and Writer.add never failed
   }
 
-  // The one step that replaces a file is never taken for a dump, and a save fails just if that step
-  // isn't completed.
+  // The one step that replaces a file is only taken for a report, and a save fails just if that
+  // step isn't completed.
   claim never uses files except [
     files.read,
     file_changes.save_by_writer,
@@ -34,11 +38,11 @@ pub fn save(name: Str, events: [EventType], rows: [Entry]) {
     Writer.sync,
     io.Folder.sync,
   ]
-  claim before file_changes.save_by_writer(_, _, _) { is_dump(name: name) returned false }
+  claim before file_changes.save_by_writer(_, _, _) { check_name(name: name) returned _ }
   claim succeeds == file_changes.save_by_writer returned _
 
   folder = io.Folder.open_to_read(".")
-  if is_dump(folder, name) { fail WouldReplaceDump {} }
+  check_name(folder, name)
 
   // A durable save can fail after it has replaced the earlier file, as it syncs the folder. With
   // the syncs made here, replacing that file is the last step that can fail.
@@ -52,21 +56,26 @@ pub fn save(name: Str, events: [EventType], rows: [Entry]) {
   folder.sync() catch _ {}
 }
 
-// Goes by what the file holds, so that a dump is known under any name. Fails for a link, and for
-// anything else that's there and isn't a file that can be read.
-fn is_dump(folder: io.Folder, name: Str) -> Bool {
-  // All that passes is a name that's free, or a file that begins with a report's heading.
+// Fails unless the name is free or is an earlier report's. That includes a link, and anything else
+// that isn't a file that can be read.
+fn check_name(folder: io.Folder, name: Str) {
+  claim if succeeds {
+    io.Folder.open returned _ or io.Folder.open failed io.Error { reason: :missing, .. }
+  }
+
   claim every contents: List<u8> {
-    if succeeds
-        and not result
-        and io.Folder.open returned _
-        and io.holds(folder.name_of(name), contents) {
+    if succeeds and io.Folder.open returned _ and io.holds(folder.name_of(name), contents) {
       contents.starts_with(heading)
     }
   }
 
-  file = folder.open(name) catch io.Error { reason: :missing, .. } { return false }
-  file.read_exact(0, dump.magic.size) is some(start) and start == dump.magic.bytes
+  file = folder.open(name) catch io.Error { reason: :missing, .. } { return }
+  if begins_with(file, heading) { return }
+  fail if begins_with(file, dump.magic) { InTheWay.dump } else { InTheWay.other_file }
+}
+
+fn begins_with(file: io.File, text: Str) -> Bool {
+  file.read_exact(0, text.size) is some(start) and start == text.bytes
 }
 
 // `event` is the name of the entry's event type.

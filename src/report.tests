@@ -58,23 +58,41 @@ const ten_writes_file = """
 
   """
 
+const earlier_report = "boot,time,severity,event,value\n1,0d 00:00:01.000,info,start,1\n"
+
 test "a save writes the heading and the rows in order, and they outlast a power cut" {
   save_ten_writes("a.csv")
   Disk.restart(each(0..10))
   expect io.list_names(".") == ["a.csv"] and io.read_text("a.csv") == ten_writes_file
 }
 
-test "an earlier file is replaced, whatever its size or its name" {
+test "an earlier report is replaced, whatever its size or its name" {
   name = each<Str>("a.csv", "a.ring", ".a", "my report é")
-  io.save("./{name}", each<Text>("", "ERN", "an ERNG", "x".repeat(9000)))
+  io.save("./{name}", heading + each<Text>("", "ERNG", "x".repeat(9000)))
   save_ten_writes(name)
   expect io.read_text("./{name}") == ten_writes_file
+}
+
+test "no other file is replaced, however near it comes to a report" {
+  contents = each<Text>(
+    "",
+    "ERN",
+    "an ERNG",
+    "x".repeat(9000),
+    "boot,time,severity,event,value",
+    "boot,time,severity,event,value\r\n",
+    "boot,time,severity,event,value,note\n",
+    "\u{feff}{earlier_report}",
+  )
+  io.save("a.csv", contents)
+  expect save_ten_writes("a.csv") fails InTheWay.other_file
+  expect io.list_names(".") == ["a.csv"] and io.read_text("a.csv") == contents
 }
 
 test "a dump isn't replaced, even if it's damaged" {
   bytes = small_dump().encode().first_items(each(4, 30, 1000)).map(byte => byte)
   io.save("a.csv", bytes)
-  expect save_ten_writes("a.csv") fails WouldReplaceDump {}
+  expect save_ten_writes("a.csv") fails InTheWay.dump
   expect io.read("a.csv") == bytes
 }
 
@@ -86,10 +104,10 @@ test "a link is refused, and what it leads to is left alone" {
 }
 
 test "a full disk leaves the earlier file, and no other" {
-  io.save("a.csv", "earlier")
+  io.save("a.csv", earlier_report)
   Fs.free_bytes = each(0, 50)
   expect save_ten_writes("a.csv") fails io.Error { reason: :full, .. }
-  expect io.list_names(".") == ["a.csv"] and io.read_text("a.csv") == "earlier"
+  expect io.list_names(".") == ["a.csv"] and io.read_text("a.csv") == earlier_report
 }
 
 fn is_saved(name: Str) -> Bool {
@@ -110,10 +128,10 @@ test "whatever a file holds, it's replaced just if it begins with a report's fir
 }
 
 test "whichever call to the disk fails, the earlier file stays just if the save fails" {
-  io.save("a.csv", "earlier")
+  io.save("a.csv", earlier_report)
   calls = each(0..=40)
   Fs.failing_calls = [calls]
-  expected = if is_saved("a.csv") { ten_writes_file } else { "earlier" }
+  expected = if is_saved("a.csv") { ten_writes_file } else { earlier_report }
   if calls == 40 { expect not Fs.failing_calls.is_empty() }  // So every call has had its turn.
   Fs.failing_calls = []
   expect io.read_text("a.csv") == expected
@@ -128,9 +146,9 @@ test "whichever call to the disk fails, a dump stays" {
 }
 
 test "a power cut during a save leaves the earlier file or the whole new one" {
-  io.save("a.csv", "earlier")
+  io.save("a.csv", earlier_report)
   Disk.power_loss_after = each(0..10)
   _ = is_saved("a.csv")
   Disk.restart(each(0..10))
-  expect ["earlier", ten_writes_file].has(io.read_text("a.csv"))
+  expect [earlier_report, ten_writes_file].has(io.read_text("a.csv"))
 }

@@ -1016,12 +1016,12 @@ test "a long name doesn't hide why it can't be saved" {
 
 test "a save that failed can be tried again with just Enter" {
   var app = App.new("pump.ring", small_dump()), session = ui.Session.new((80, 17))
-  io.save("a.csv", "earlier")
+  io.save("a.csv", "{csv_heading}\nearlier\n")
   Fs.free_bytes = 0
   session.send_keys("wa.csv\r")
   expect lines_of(render(edit session, edit app)).last_items(2)
     == ["Save as: a.csv", "Can't save a.csv: the disk is full."]
-  expect io.read_text("a.csv") == "earlier"
+  expect io.read_text("a.csv") == "{csv_heading}\nearlier\n"
 
   Fs.free_bytes = 1_000_000
   session.send_keys("\r")
