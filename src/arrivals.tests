@@ -9,6 +9,8 @@ import ./main
 
 const earlier_report = "boot,time,severity,event,value\n1,0d 00:00:01.000,info,start,1\n"
 const dump_refusal = "Can't save late.ring: it's a dump, which the viewer never changes."
+const other_refusal = "Can't save late.ring: it's already there, and isn't a saved report."
+const saved = "Saved 6 entries to late.ring."
 
 fn last_lines(viewer: HostProcess) -> List<Text> {
   var pane = tui.Pane.new(80, 24, 0)
@@ -60,5 +62,48 @@ test "a dump that arrives while the rows are being written is refused, and stays
     }
 
     panic("the save never had a file of its own")
+  })
+}
+
+// Whenever it came, the outcome is that of one that was there from the start, or came afterward.
+test "whatever arrives at whichever step of a save, only a report is replaced" with scenarios {
+  scenarios.run(main.main, autostart: false, () => {
+    has_report = each(false, true)
+    (arrival, message) = each<(List<u8>, Str)>(
+      (small_dump().encode(), dump_refusal),
+      (small_dump().encode().reversed(), other_refusal),
+      ([], other_refusal),
+      (copy earlier_report.bytes, saved),
+    )
+
+    var outcomes = List<Text>()
+    while save_during(arrival, outcomes.size + 1, has_report) is some(outcome) {
+      expect [message, saved].has(outcome.lines[1])
+      outcomes.push(
+        if outcome.contents != arrival {
+          expect outcome.lines[1] == saved and outcome.contents?.count(byte => byte == '\n') == 7
+          "replaced"
+        } else if outcome.lines[1] == saved {
+          "came afterward"
+        } else {
+          "refused"
+        }
+      )
+    }
+
+    // README.md gives this limit: the last look at an earlier report and the rename are two steps.
+    if message != saved {
+      expect outcomes.count(outcome => outcome == "replaced") == Int(has_report)
+    }
+
+    outcomes.dedup()
+    expect outcomes.join(", ")
+      == if message == saved {
+        "replaced, came afterward"
+      } else if has_report {
+        "refused, replaced, came afterward"
+      } else {
+        "refused, came afterward"
+      }
   })
 }

@@ -39,6 +39,10 @@ pub fn save(name: Str, events: [EventType], rows: [Entry]) {
     io.Folder.sync,
   ]
   claim before file_changes.save_by_writer(_, _, _) { check_name(name: name) returned _ }
+  claim if succeeds {
+    after Writer.sync returned _ { check_name(name: name) returned _ }
+  }
+
   claim succeeds == file_changes.save_by_writer returned _
 
   folder = io.Folder.open_to_read(".")
