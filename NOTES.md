@@ -24,7 +24,8 @@
 14. A saved file has every row and no other, in write order.
 15. A save that fails leaves an earlier file of that name as it was.
 16. Saving changes no row, count or chosen entry.
-17. A save replaces nothing but an earlier report.
+17. A save replaces nothing but an earlier report, even if the file arrives during the save.
+    README.md gives the one instant that can't be guarded.
 
 ## Other rules
 - README.md's format is the device's, and each counter carries into a 32-bit count of its wraps.

@@ -29,6 +29,12 @@ earlier report is replaced without asking. That's a file that begins with the he
 line feed. Anything else that has the name is refused, even an empty file or a symbolic link. A save
 that fails says why, and leaves the earlier file as it was.
 
+A file that arrives while the rows are being written is treated as if it had been there from the
+start. There's one limit. The system can't check what a file holds and replace it in one step, so a
+file that takes an earlier report's place in the instant between the save's last check and its
+rename is replaced. A name that was free has no such instant, except on a disk that has neither hard
+links nor a rename that can refuse to replace, such as some shared folders.
+
 The file is CSV in UTF-8, and each line ends with a line feed. After the heading, it has a line for
 each row under the current filter and replay, on the screen or not, in write order:
 
@@ -163,8 +169,8 @@ Saving:
 - A save is reported as failed just when it was refused or writing the file failed. That the earlier
   file is then left as it was is only tested.
 - A save first checks that the name is free, or that its file begins with the heading, and writes
-  nothing otherwise. The check is made once, so a dump that's put there while the save is running is
-  replaced.
+  nothing otherwise. It checks again once the rows are on the disk, before it puts them in place. If
+  the name was free at first, it asks the system to replace nothing.
 - No step of a save changes a row, count or chosen entry, whether it succeeds, fails or is canceled.
 
 The compiler also checks that only loading and saving use files, and that loading only reads. Only
@@ -181,8 +187,8 @@ these are only tested:
 - Reading and showing times and boots, reading a severity's name, the refusals at a prompt, the
   length of each step, and which number of slots a key asks for.
 - Which file a save goes to, and its messages. Saves are tried with each call to the disk failing in
-  turn, a full disk and power cuts. The file is compared with a plain device's rows, and read back
-  by two CSV readers.
+  turn, a full disk, power cuts, and another file arriving before each call. The file is compared
+  with a plain device's rows, and read back by two CSV readers.
 - What each key does and all that's drawn, including the warning, the replay's banner, the Boot
   column and the words on Coverage and in the line. The pages and the line are compared with a plain
   device after generated filters or replays, and the selection with a plain viewer's on generated

@@ -91,9 +91,10 @@ test "whatever arrives at whichever step of a save, only a report is replaced" w
       )
     }
 
-    // README.md gives this limit: the last look at an earlier report and the rename are two steps.
+    // README.md gives this limit. Once the last check has opened an earlier report, three
+    // operations are left: asking its kind, reading its start, and the rename.
     if message != saved {
-      expect outcomes.count(outcome => outcome == "replaced") == Int(has_report)
+      expect outcomes.count(outcome => outcome == "replaced") == if has_report { 3 } else { 0 }
     }
 
     outcomes.dedup()

@@ -1,5 +1,5 @@
 // The rows as a CSV file, for a bug report or a spreadsheet.
-import file_changes { Writer }
+import file_changes { PendingFile, Writer }
 import io
 import ./clock
 import ./dump { EventType }
@@ -15,6 +15,65 @@ pub table InTheWay | reason: Str {
 
 // Writes the rows to the file of this name in the working folder, in place of an earlier report.
 pub fn save(name: Str, events: [EventType], rows: [Entry]) {
+  claim never uses files except [io.Folder.open_to_edit, try_save, io.Folder.sync]
+  claim before try_save(_, to, types, entries) {
+    to == name and types == events and entries == rows
+  }
+
+  claim succeeds == try_save returned _
+
+  folder = io.Folder.open_to_edit(".")
+
+  // If a file took a free name meanwhile, start again as if it had been there all along.
+  try_save(folder, name, events, rows) catch io.Error { reason: :exists, .. } {
+    try_save(folder, name, events, rows)
+  }
+
+  // If this fails, the file is saved all the same, though a power cut could undo that.
+  folder.sync() catch _ {}
+}
+
+fn try_save(folder: io.Folder, name: Str, events: [EventType], rows: [Entry]) {
+  // Only the commit replaces a file. It comes once the rows are on the disk, and the name has been
+  // checked since then.
+  claim never uses files except [
+    files.read,
+    file_changes.with_uncommitted_file_in,
+    write_rows,
+    PendingFile.commit_unsynced,
+  ]
+  claim before PendingFile.commit_unsynced(_) {
+    write_rows(events: events, rows: rows) returned _
+      and after write_rows returned _ { check_name(folder, name) returned _ }
+  }
+
+  claim before file_changes.with_uncommitted_file_in(within, to, options, _) {
+    within == folder
+      and to == name
+      and (options.overwrite is :nothing or check_name(folder, name) returned :report)
+  }
+
+  claim succeeds == file_changes.with_uncommitted_file_in returned _
+  claim if succeeds { PendingFile.commit_unsynced returned _ }
+
+  // The rename itself refuses a name that was free and is now taken, so that has no last instant.
+  options = file_changes.SaveOptions {
+    mode: 0o666,
+    overwrite: if check_name(folder, name) is :free { :nothing } else { :writable },
+  }
+
+  // A durable commit can fail after it has replaced the earlier file, as it syncs the folder. With
+  // the syncs made here, replacing that file is the last step that can fail.
+  file_changes.with_uncommitted_file_in(folder, name, options, pending => {
+    write_rows(pending, name, events, rows)
+    _ = check_name(folder, name)
+    pending.commit_unsynced()
+  })
+}
+
+fn write_rows(pending: PendingFile, name: Str, events: [EventType], rows: [Entry]) {
+  claim never uses files except [file_changes.write_from, Writer.add, Writer.sync]
+
   // The file has the heading, and then a line for every row and no other, in order.
   claim before Writer.add(_, bytes) {
     if Writer.add.calls.size == 0 {
@@ -26,55 +85,38 @@ pub fn save(name: Str, events: [EventType], rows: [Entry]) {
   }
 
   claim if succeeds {
-    Writer.add.calls.size == 1 + rows.size and Writer.add never failed
+    Writer.add.calls.size == 1 + rows.size and Writer.add never failed and Writer.sync returned _
   }
 
-  // The one step that replaces a file is only taken for a report, and a save fails just if that
-  // step isn't completed.
-  claim never uses files except [
-    files.read,
-    file_changes.save_by_writer,
-    Writer.add,
-    Writer.sync,
-    io.Folder.sync,
-  ]
-  claim before file_changes.save_by_writer(_, _, _) { check_name(name: name) returned _ }
-  claim if succeeds {
-    after Writer.sync returned _ { check_name(name: name) returned _ }
-  }
-
-  claim succeeds == file_changes.save_by_writer returned _
-
-  folder = io.Folder.open_to_read(".")
-  check_name(folder, name)
-
-  // A durable save can fail after it has replaced the earlier file, as it syncs the folder. With
-  // the syncs made here, replacing that file is the last step that can fail.
-  file_changes.save_by_writer("./{name}", durable: false, (edit out) => {
+  // A Writer needs a File, which would close when it's dropped. This one is only lent, so it's
+  // handed back however the writing ends.
+  file = io.File.of(pending.file.into_owner(), name)
+  file_changes.write_from(file, 0, (edit out) => {
     out.add(heading)
     for row in rows { out.add(line(row, events[row.event].name)) }
     out.sync()
-  })
+  }) catch e {
+    _ = file.into_handle().into_id()
+    fail e
+  }
 
-  // If this fails, the file is saved all the same, though a power cut could undo that.
-  folder.sync() catch _ {}
+  _ = file.into_handle().into_id()
 }
+
+type Place = free | report
 
 // Fails unless the name is free or is an earlier report's. That includes a link, and anything else
 // that isn't a file that can be read.
-fn check_name(folder: io.Folder, name: Str) {
-  claim if succeeds {
-    io.Folder.open returned _ or io.Folder.open failed io.Error { reason: :missing, .. }
-  }
-
+fn check_name(folder: io.Folder, name: Str) -> Place {
+  claim if succeeds and result is :free { io.Folder.open failed io.Error { reason: :missing, .. } }
   claim every contents: List<u8> {
-    if succeeds and io.Folder.open returned _ and io.holds(folder.name_of(name), contents) {
+    if succeeds and result is :report and io.holds(folder.name_of(name), contents) {
       contents.starts_with(heading)
     }
   }
 
-  file = folder.open(name) catch io.Error { reason: :missing, .. } { return }
-  if begins_with(file, heading) { return }
+  file = folder.open(name) catch io.Error { reason: :missing, .. } { return :free }
+  if begins_with(file, heading) { return :report }
   fail if begins_with(file, dump.magic) { InTheWay.dump } else { InTheWay.other_file }
 }
 
