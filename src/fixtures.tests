@@ -1,4 +1,5 @@
 // Small dumps for the tests of the viewer.
+import crc
 import ./boots
 import ./dump { Dump, EventType }
 import ./entry { Entry, Severity }
@@ -18,6 +19,18 @@ pub fn dump_of(events: [EventType], device: Ring) -> Dump {
   boots.number(edit entries)
   counters = device.tallies.map(tally => tally.written)
   Dump { events, ring: Ring.restore(device.capacity, entries, counters) }
+}
+
+// Returns a dump's bytes with other names for its first event types, and a checksum to match.
+pub fn encode_with_names(dump: Dump, names: [List<u8>]) -> List<u8> {
+  var bytes = dump.encode()
+  for event, name in names {
+    for at in 0..32 { bytes[20 + 40 * event + at] = name.get(at) else 0 }
+  }
+
+  bytes.truncate(bytes.size - 4)
+  bytes.put_le32(crc.crc32(0, bytes))
+  bytes
 }
 
 // Each write is a time in seconds and an event. Its value is its position among the writes.
@@ -57,7 +70,7 @@ const brownout = 3
 const sag = 4
 
 // Each write is a time in minutes and a position in `events`. Its value is its number, from 1.
-fn numbered_dump(events: [EventType], capacity: Size, writes: [(Int, Int)]) -> Dump {
+pub fn numbered_dump(events: [EventType], capacity: Size, writes: [(Int, Int)]) -> Dump {
   var device = Ring.new(capacity, events.size)
   for at, (minutes, event) in writes {
     severity = events[event].severity

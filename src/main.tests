@@ -76,6 +76,16 @@ test "each refusal gives its reason, and leaves the file as it was" {
   expect Stdout.out.is_empty() and Fs.files["pump.ring"] == damaged
 }
 
+test "a counter that says that a retained entry was never written is refused" {
+  var bytes = fixtures.dump_after(4, [(1, :brownout)]).encode()
+  bytes[174] = 0
+  bytes.truncate(bytes.size - 4)
+  bytes.put_le32(crc.crc32(0, bytes))
+  Fs.files["pump.ring"] = bytes
+  expect main() == 1
+  expect has_logged("it holds more brownout entries than its counter says were written")
+}
+
 test "a file that goes on past the dump's end is refused" {
   Fs.files["pump.ring"].push(0)
   expect main() == 1 and has_logged("it's longer than its header says")

@@ -1050,3 +1050,37 @@ test "after any filter and replay, a save has what a plain device would have kep
     "{boot},0d 00:00:0{writes[at].0}.000,{events[at].severity.name},{events[at].name},{at}"
   })
 }
+
+// The second name is cut in the middle of a character, and the last two are empty.
+fn odd_names() -> Dump {
+  severities: List<Severity> = [:debug, :fault, :debug, :warning]
+  events = severities.map(severity => EventType { name: "x", severity })
+  device = fixtures.numbered_dump(events, 4, [(10, 0), (20, 1), (30, 3)])
+  names = [copy "tick".bytes, concat(["temp_", [0xc3]]), [], []]
+  dump.decode(fixtures.encode_with_names(device, names))
+}
+
+test "a dump with cut or empty names opens, and its summary lists them" {
+  expect screen_after(["\t"], odd_names())[2..7] == [
+    "temp_\u{fffd} fault 1 1 0 0",
+    "event_3 warning 1 1 0 0",
+    "tick debug 1 1 0 0",
+    "event_2 debug 0 0 0 0",
+    "All events: 3 written = 3 retained + 0 lost",
+  ]
+}
+
+test "the filter and a saved file have such names as they're shown" {
+  (typed, row) = each<(Str, Str)>(
+    ("evnt3", "0d 00:30:00.000 warning event_3 3"),
+    ("p_\u{fffd}", "0d 00:20:00.000 fault temp_\u{fffd} 2"),
+  )
+  expect screen_after(["/{typed}"], odd_names()).filter(line => line.starts_with("0d")) == [row]
+
+  _ = screen_after(["wa.csv\r"], odd_names())
+  expect saved_rows("a.csv") == [
+    "1,0d 00:10:00.000,debug,tick,1",
+    "1,0d 00:20:00.000,fault,temp_\u{fffd},2",
+    "1,0d 00:30:00.000,warning,event_3,3",
+  ]
+}
