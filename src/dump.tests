@@ -100,6 +100,20 @@ test "a dump reads back as it was written" (
   expect decode(dump.encode(oldest % written.capacity)) == dump
 }
 
+// Few kinds of byte, so that names are often empty, alike, or cut in the middle of a character.
+const name_bytes: [u8] = [0, 'a', 0x80, 0xa9, 0xc3, 0xe2, 0xf0, 0xff]
+
+test "whatever its names hold, a dump opens with the same entries and counts" (
+  picks: List<List<u8>>,
+  writes: List<fixtures.Event>,
+) {
+  dump = fixtures.dump_after(4, writes.map(event => (1, event)))
+  names = picks.first_items(5).map(name => name.map(pick => name_bytes[pick % name_bytes.size]))
+  renamed = decode(fixtures.encode_with_names(dump, names))
+  expect renamed.ring == dump.ring
+  expect renamed.events.map(event => event.severity) == dump.events.map(event => event.severity)
+}
+
 test "a ring that works is never accused of breaking the drop rule" (
   spare: u8,
   writes: List<fixtures.Event>,

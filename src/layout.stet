@@ -75,9 +75,8 @@ pub spec fn has_sound_body(bytes: [u8]) -> Bool {
     and (every event in 0..event_count(bytes) { retained(bytes, event) <= written(bytes, event) })
 }
 
-pub spec fn is_sound_event_type(bytes: [u8], event: Int) -> Bool {
-  not name(bytes, event).is_empty() and is_utf8(name(bytes, event)) and severity(bytes, event) <= 3
-}
+// Any bytes will do for a name.
+pub spec fn is_sound_event_type(bytes: [u8], event: Int) -> Bool { severity(bytes, event) <= 3 }
 
 pub spec fn has_known_events(bytes: [u8]) -> Bool {
   every position in 0..used(bytes) {
