@@ -26,6 +26,7 @@
 16. Saving changes no row, count or chosen entry.
 17. A save replaces nothing but an earlier report, even if the file arrives during the save.
     README.md gives the one instant that can't be guarded.
+18. An event's name never stops a dump from opening, and never changes a count.
 
 ## Other rules
 - README.md's format is the device's, and each counter carries into a 32-bit count of its wraps.
@@ -35,7 +36,8 @@
 - A dump that holds more of an event than its counter says were written is refused as damaged.
 - A dump that shows that the device broke the drop rule still opens, under a warning. A device
   that only dropped the wrong entry of the right severity leaves no sign, and gets none.
-- An event's name ends at its first zero byte, and the rest of its 32 are ignored.
+- An event's name ends at its first zero byte, and the rest of its 32 are ignored. What's left of a
+  character that was cut reads as one U+FFFD, even if that's two or three bytes.
 - A replay has from one slot up to the device's own number. A larger ring would need lost entries.
 - A boot begins at the dump's first entry, and at each entry whose time is earlier than that of the
   entry before it in the dump. An equal time begins none. Boots are numbered from 1, in write order.

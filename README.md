@@ -105,6 +105,11 @@ Numbers are unsigned and little-endian, and sizes are in bytes.
 The severities are 0 debug, 1 info, 2 warning and 3 fault. Entries are in write order, from the
 oldest one's slot to the last slot and then on from slot 0. Unused slots may hold anything.
 
+The device may cut a name in the middle of a character, or leave it empty. Bytes that aren't UTF-8
+read as `�` (U+FFFD), and an empty name reads as `event_` and the type's number, counting from 0.
+That's the name on every page, for the filter and in a saved file. Types whose names read alike stay
+separate.
+
 Each 16-bit write counter carries into its 32-bit count of wraps, and exact counts rely on this. The
 counter alone can't tell 5 writes from 65,541.
 
@@ -123,9 +128,10 @@ The ring:
 
 Reading a dump:
 - A dump is accepted just when it follows the format above, has the right checksum, and holds no
-  more of an event than its counter says were written. No bytes make the decoder panic.
-- The entries come out in write order, each with its event type's severity, and the names and counts
-  are the dump's own.
+  more of an event than its counter says were written, whatever its names hold. No bytes make the
+  decoder panic.
+- The entries come out in write order, each with its event type's severity, the counts are the dump's
+  own, and the names read as above.
 - A dump is marked for the warning just when it lost an entry that it had room for, or one more
   severe than an entry that it kept. A device that follows the drop rule is never marked, but one
   that breaks it may go unmarked.

@@ -18,7 +18,8 @@ const event_type_size = 40
 const slot_size = 12
 const checksum_size = 4
 
-pub type Name = Text where 1 <= it.size <= name_size and not it.has(0)
+// A name as it reads, where a byte that isn't UTF-8 may have become the three of U+FFFD.
+pub type Name = Text where 1 <= it.size <= 3 * name_size
 
 pub data EventType { name: Name, severity: Severity }
 
@@ -54,7 +55,6 @@ pub type Problem =
   | extra_bytes
   | bad_checksum
   | bad_header
-  | bad_name(Int)
   | bad_severity(Int)
   | unknown_event(Int)
   | undercounted(Text)
@@ -68,7 +68,6 @@ Problem is Shown {
       :extra_bytes => "it's longer than its header says"
       :bad_checksum => "it's damaged, since its checksum doesn't match"
       :bad_header => "its header places entries outside the ring"
-      :bad_name(event) => "the name of event type {event} is empty or isn't UTF-8"
       :bad_severity(event) => "event type {event} has an unknown severity"
       :unknown_event(slot) => "slot {slot} holds an unknown event type"
       :undercounted(name) => "it holds more {name} entries than its counter says were written"
@@ -175,9 +174,8 @@ fn read_event_type(bytes: [u8], event: u16) -> (EventType, Counter) {
   }
 
   var input = cursor.new(bytes[header_size + Int(event) * event_type_size..])
-  (padded, _) = input.bytes(name_size).cut(0)
-  text = padded.utf8() else fail Problem.bad_name(event)
-  name = Name.of(text) else fail Problem.bad_name(event)
+  (stored, _) = input.bytes(name_size).cut(0)
+  name: Text = if stored.is_empty() { "event_{event}" } else { stored.utf8_lossy() }
   severity = Severity.all.get(input.le16()) else fail Problem.bad_severity(event)
   (EventType { name, severity }, Counter { low: input.le16(), wraps: input.le32() })
 }
@@ -224,6 +222,7 @@ fn read_entry(bytes: [u8], slot: Size, events: [EventType]) -> Entry {
 // Lays a dump out as the device would, with its oldest entry in the given slot.
 pub fn Dump.encode(self, oldest_slot: Size = 0) -> List<u8> {
   require oldest_slot < @ring.capacity
+  require @events.all(event => event.name.size <= name_size and not event.name.has(0))
 
   var out = copy magic.bytes
   out.put_le16(version)

@@ -56,11 +56,22 @@ test "each kind of damage has its reason" {
   expect decode(body() + [0, 0, 0, 0]) fails Problem.bad_checksum
   expect decode(with_byte(12, 4)) fails Problem.bad_header
   expect decode(with_byte(16, 3)) fails Problem.bad_header
-  expect decode(with_byte(20, 0)) fails Problem.bad_name(0)
-  expect decode(with_byte(60, 0xff)) fails Problem.bad_name(1)
   expect decode(with_byte(52, 4)) fails Problem.bad_severity(0)
   expect decode(with_byte(106, 2)) fails Problem.unknown_event(0)
   expect decode(with_byte(94, 0)) fails Problem.undercounted("brownout")
+}
+
+test "an empty name reads as its type's number, and bytes that aren't UTF-8 as U+FFFD" {
+  (stored, name) = each<(List<u8>, Text)>(
+    ([], "event_1"),
+    (concat([[0], "rownout"]), "event_1"),
+    (concat([[0xff], "rownout"]), "\u{fffd}rownout"),
+    (concat(["é", [0x80], "é"]), "é\u{fffd}é"),
+    (concat(["t".repeat(30), "電".bytes[..2]]), "{"t".repeat(30)}\u{fffd}"),
+    (List.filled(32, u8(0xff)), "\u{fffd}".repeat(32)),
+  )
+  bytes = fixtures.encode_with_names(decode(sealed(body())), [copy "tick".bytes, stored])
+  expect decode(bytes).events.map(event => "{event.name}") == ["tick", name]
 }
 
 test "a dump that's cut anywhere, or has any bit flipped, is refused" {

@@ -9,7 +9,7 @@ spec fn Header.is_from(self, bytes: [u8]) -> Bool {
 }
 
 spec fn EventType.is_from(self, bytes: [u8], event: Int) -> Bool {
-  @name.bytes == layout.name(bytes, event) and Int(@severity) == layout.severity(bytes, event)
+  layout.reads_as(bytes, event, @name) and Int(@severity) == layout.severity(bytes, event)
 }
 
 // The event types and their counts are the bytes' own, and the entries are those of the used slots,

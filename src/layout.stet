@@ -19,9 +19,18 @@ pub spec fn oldest_slot(bytes: [u8]) -> Int { u32_at(bytes, 16) }
 
 pub spec fn event_start(event: Int) -> Int { 20 + 40 * event }
 
-pub spec fn name(bytes: [u8], event: Int) -> [u8] {
+spec fn name(bytes: [u8], event: Int) -> [u8] {
   start = event_start(event)
   if 0 <= start <= bytes.size - 32 { bytes[start..start + 32].cut(0).0 } else { [] }
+}
+
+// An empty name reads as its type's number, and U+FFFD stands for whatever isn't UTF-8.
+pub spec fn reads_as(bytes: [u8], event: Int, text: Str) -> Bool {
+  if name(bytes, event).is_empty() {
+    text == "event_{event}"
+  } else {
+    text == name(bytes, event).utf8_lossy()
+  }
 }
 
 pub spec fn severity(bytes: [u8], event: Int) -> Int { u16_at(bytes, event_start(event) + 32) }

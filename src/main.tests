@@ -62,7 +62,6 @@ test "each refusal gives its reason, and leaves the file as it was" {
     (4, 2, "its format is version 2, and only 1 is supported"),
     (11, 0xff, "it's cut short"),
     (12, 7, "its header places entries outside the ring"),
-    (60, 0, "the name of event type 1 is empty or isn't UTF-8"),
     (132, 4, "event type 2 has an unknown severity"),
     (262, 5, "slot 3 holds an unknown event type"),
     (174, 1, "it holds more brownout entries than its counter says were written"),

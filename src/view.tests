@@ -1084,3 +1084,21 @@ test "the filter and a saved file have such names as they're shown" {
     "1,0d 00:30:00.000,warning,event_3,3",
   ]
 }
+
+test "event types whose names read alike keep their own counts" {
+  names = [
+    copy "event_1".bytes,
+    [],
+    concat(["a", [0xc3]]),
+    concat(["a", [0xff]]),
+    List.filled(32, u8(0xff)),
+  ]
+  alike = dump.decode(fixtures.encode_with_names(small_dump(), names))
+  expect screen_after(["\t"], alike)[2..7] == [
+    "a\u{fffd} fault 2 2 0 0",
+    "{"\u{fffd}".repeat(32)} fault 0 0 0 0",
+    "a\u{fffd} warning 1 1 0 0",
+    "event_1 info 2 2 0 0",
+    "event_1 debug 3 1 2 0",
+  ]
+}
