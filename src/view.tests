@@ -1102,3 +1102,35 @@ test "event types whose names read alike keep their own counts" {
     "event_1 debug 3 1 2 0",
   ]
 }
+
+const no_break = "\u{a0}"
+const all_of_sample = "All events: 216,621 written = 1,024 retained + 215,597 lost"
+
+test "a filter that's just a space of any kind hides nothing" {
+  space = each<Str>(no_break, "\u{3000}", "\u{2003}", "\u{200b}", "\u{feff}")
+  pump = sample.dump()
+  for page in ["", "\t", "\t\t"] {
+    screen = screen_after(["/{space}\r{page}"], pump)
+    expect screen.has(all_of_sample) and screen == screen_after(["{page}"], pump)
+  }
+}
+
+test "a no-break space is a space in a filter, a number of slots and a time" {
+  pump = sample.dump()
+  expect screen_after(["/brwn{no_break}\r"], pump)
+    .has("Matching \"brwn \": 11 written = 11 retained + 0 lost")
+  expect screen_after(["/flash{no_break}err\r"], pump)
+      .count(line => line.contains("flash_write_error"))
+    == 2
+  expect screen_after(["r128{no_break}\r"], pump)
+    .has("All events: 216,621 written = 128 retained + 216,493 lost")
+  expect selection_after(["t1d{no_break}02:30\r"], pump)
+    .starts_with("1d 02:30:48.231 info radio_tx ")
+}
+
+test "any kind of space around a file's name is ignored" {
+  keys = "wr.csv\r/flash\rwr.csv{no_break}\r"
+  expect screen_after([keys], sample.dump()).last() == "Saved 2 entries to r.csv."
+  expect screen_after(["w\u{3000}\r"]).last() == "Type a file name with no folder."
+  expect io.list_names(".") == ["r.csv"] and saved_rows("r.csv").size == 2
+}
