@@ -27,6 +27,7 @@
 17. A save replaces nothing but an earlier report, even if the file arrives during the save.
     README.md gives the one instant that can't be guarded.
 18. An event's name never stops a dump from opening, and never changes a count.
+19. A prompt treats every kind of space as a plain one.
 
 ## Other rules
 - README.md's format is the device's, and each counter carries into a 32-bit count of its wraps.
@@ -56,6 +57,8 @@
 - A boot that the dump doesn't have is refused with "Type a boot from 1 to 3.", giving the last
   boot's number, and one that has no rows with "Boot 3 has no entries shown." The prompt stays open
   and the selection stays where it is. An empty dump counts as one boot that has no rows.
+- In a paste at a prompt, a tab or a line break becomes one space, except that line breaks at its
+  end are dropped. Outside a paste, Tab, Enter and Ctrl-J, K and L are keys, and U+0085 is ignored.
 - A filter ignores accents, and case too unless it has a capital. Its words match in any order.
 - The summary lists the most severe events first, or under a filter, the best matches. If it's short
   of room, it leaves out the column of wraps and then that of severities, and then it cuts names

@@ -22,6 +22,8 @@ and lost, where the record is complete, and what a smaller ring would have kept.
 | Esc | Clears the filter, or else ends the replay |
 | `q` | Quits |
 
+At a prompt, any of Unicode's white space, U+200B or U+FEFF goes in as a plain space.
+
 ## Saving the rows
 On the entries' page, `w` asks for a name, and Enter saves to the file of that name in the folder
 where the viewer was started. Spaces around the name are ignored, and it can't have a `/`. An
@@ -190,6 +192,7 @@ these are only tested:
 - Which event types match a filter, that all of them do when there's none, and that each is listed
   once. The rows and the totals rely on these, which are compared with a plain matcher. The
   summary's order is tested by examples.
+- That each kind of space is a plain one at a prompt, and the keys that edit there.
 - Reading and showing times and boots, reading a severity's name, the refusals at a prompt, the
   length of each step, and which number of slots a key asks for.
 - Which file a save goes to, and its messages. Saves are tried with each call to the disk failing in

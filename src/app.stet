@@ -71,6 +71,9 @@ pub type App {
   pub readonly typed: Text = "",
   pub readonly complaint: Text = "",
 
+  // The prompt's field, with its cursor and what can be undone.
+  pub readonly editor: tui.Editor = tui.Editor.new([]),
+
   // What the last key saved, if anything.
   pub readonly confirmation: Text = "",
 }
@@ -291,10 +294,21 @@ pub fn App.open_prompt(edit self, prompt: Prompt) {
 
   (@prompt, @complaint) = (prompt, "")
   @typed = if prompt is :filter { @filter } else { "" }
+  @editor = tui.Editor.with_text(@typed, [])
+}
+
+pub fn App.set_editor(edit self, take editor: tui.Editor) {
+  claim @ring.value == old @ring.value
+  claim if old @prompt == :file_name { @keeps_rows_of(old self) }
+
+  typed = editor.text()
+  @editor = editor
+  if typed != @typed { @set_typed(typed) }
 }
 
 // The filter follows each key, without waiting for Enter.
-pub fn App.set_typed(edit self, typed: Str) {
+fn App.set_typed(edit self, typed: Str) {
+  claim @keeps_choice_of(old self)
   claim @filter == if old @prompt == :filter { typed } else { old @filter }
   claim @ring.value == old @ring.value
   claim if old @prompt == :file_name { @keeps_rows_of(old self) }

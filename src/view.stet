@@ -3,6 +3,7 @@ import extra/term_ui as ui
 import extra/tui { Run, Style }
 import ./app { App, Page, Prompt }
 import ./entry { Severity }
+import ./line_input
 import ./tables
 
 // This runs again after every key, so change the state only inside a handler.
@@ -84,9 +85,9 @@ fn time_commands(edit app: App) {
 fn prompt_line(edit app: App, prompt: Prompt) {
   ui.row(gap: 1, () => {
     ui.label(prompt.label, style: Style { bold: true })
-    var typed = copy app.typed
-    is_entered = ui.text_input(prompt.name, edit typed, placeholder: placeholder(app, prompt))
-    if typed != app.typed { app.set_typed(typed) }
+    var editor = copy app.editor
+    is_entered = line_input.show(prompt.name, edit editor, placeholder(app, prompt))
+    app.set_editor(editor)
     if is_entered { app.accept_prompt() }
   })
 
