@@ -1178,3 +1178,9 @@ test "each kind of space is a plain one inside a file's name" {
   for space in spaces.chars { _ = screen_after(["w{pasted("a{space}b")}\r"]) }
   expect io.list_names(".") == ["a b"]
 }
+
+test "an invisible filter that isn't a space doesn't pass for all events" {
+  (joiner, page) = (each<Str>("\u{200c}", "\u{200d}", "\u{2060}"), each<Str>("", "\t", "\t\t"))
+  totals = screen_after(["/{joiner}\r{page}"]).filter(line => line.contains(" written = "))
+  expect totals == ["Matching \"{joiner}\": 0 written = 0 retained + 0 lost"]
+}
