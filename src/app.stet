@@ -259,6 +259,16 @@ fn App.set_filter(edit self, filter: Str) {
   @show(@ring, @coverage, filter)
 }
 
+pub fn App.shows_all_events(self) -> Bool {
+  // The totals then count every event, and so hide no write and no loss.
+  claim if result {
+    @totals.written == @ring.tallies.sum(tally => tally.written.total())
+      and @totals.lost == @ring.tallies.sum(tally => tally.lost)
+  }
+
+  @filter.is_blank()
+}
+
 pub fn App.is_replaying(self) -> Bool { @ring.capacity < @dump.ring.capacity }
 
 // Returns how many more entries the ring that's shown has lost than the device's own.

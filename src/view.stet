@@ -152,6 +152,6 @@ fn totals_line(app: App) {
   written = "{app.totals.written}".with_commas()
   retained = "{app.totals.retained}".with_commas()
   lost = "{app.totals.lost}".with_commas()
-  scope = if app.filter.is_blank() { "All events" } else { "Matching \"{app.filter}\"" }
+  scope = if app.shows_all_events() { "All events" } else { "Matching \"{app.filter}\"" }
   ui.text("{scope}: {written} written = {retained} retained + {lost} lost")
 }
