@@ -28,6 +28,7 @@
     README.md gives the one instant that can't be guarded.
 18. An event's name never stops a dump from opening, and never changes a count.
 19. A prompt treats every kind of space as a plain one.
+20. "All events" always counts every event.
 
 ## Other rules
 - README.md's format is the device's, and each counter carries into a 32-bit count of its wraps.
@@ -60,6 +61,7 @@
 - In a paste at a prompt, a tab or a line break becomes one space, except that line breaks at its
   end are dropped. Outside a paste, Tab, Enter and Ctrl-J, K and L are keys, and U+0085 is ignored.
 - A filter ignores accents, and case too unless it has a capital. Its words match in any order.
+  One that's only spaces is no filter. Other invisible characters, such as U+200D, are searched for.
 - The summary lists the most severe events first, or under a filter, the best matches. If it's short
   of room, it leaves out the column of wraps and then that of severities, and then it cuts names
   short with an ellipsis.

@@ -145,6 +145,8 @@ Browsing:
   number of slots keeps of that dump.
 - The rows are all of that ring's entries of the matching event types and no others, in order, and
   the totals add up those types' counts. Which types match a filter is only tested.
+- With no filter, or one that's only spaces, the totals count every event. Drawing "All events" just
+  then is only tested.
 - A filter changes no event's counts. A replay's count of further lost entries is the sum of each
   event type's.
 - After a filter or a replay, the chosen entry stays selected if it's among the rows. If it's
@@ -189,9 +191,8 @@ nothing about a call that panics.
 The proofs start at the bytes that are given to the decoder, and stop at the viewer's state. So
 these are only tested:
 - Reading the file, the reason that's given for a refusal, the exit codes, and writing a dump.
-- Which event types match a filter, that all of them do when there's none, and that each is listed
-  once. The rows and the totals rely on these, which are compared with a plain matcher. The
-  summary's order is tested by examples.
+- Which event types match a filter, and that each of those is listed once. The rows and the totals
+  rely on these, which are compared with a plain matcher. The summary's order is tested by examples.
 - That each kind of space is a plain one at a prompt, and the keys that edit there.
 - Reading and showing times and boots, reading a severity's name, the refusals at a prompt, the
   length of each step, and which number of slots a key asks for.

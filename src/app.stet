@@ -85,6 +85,7 @@ pub type App {
 
   // The rows and the totals are those of that ring and of the filter, and never of earlier ones.
   claim @events.value == search.matching_events(@dump.events, @filter)
+  claim if search.is_unfiltered(@filter) { search.has_each_once(@events.value, @dump.events.size) }
   claim every event in @events.value { event < @ring.tallies.size }
   claim @rows.value == @ring.entries.filter(entry => @events.value.has(entry.event))
   claim @totals.written == @events.value.sum(event => @ring.tallies[event].written.total())
@@ -266,7 +267,8 @@ pub fn App.shows_all_events(self) -> Bool {
       and @totals.lost == @ring.tallies.sum(tally => tally.lost)
   }
 
-  @filter.is_blank()
+  proof every_event_adds_up(@ring.value, @events.value)
+  search.is_unfiltered(@filter)
 }
 
 pub fn App.is_replaying(self) -> Bool { @ring.capacity < @dump.ring.capacity }

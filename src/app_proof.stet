@@ -61,6 +61,23 @@ proof fn count_one_more(entries: [Entry], event: Int) {
     == entries.count(entry => entry.event < event) + entries.count(entry => entry.event == event)
 }
 
+// Adding up each event type once, in any order, gives the whole ring's counts.
+proof fn every_event_adds_up(ring: Ring, events: [Size]) {
+  require every event in events { event < ring.tallies.size }
+
+  claim if search.has_each_once(events, ring.tallies.size) {
+    events.sum(event => ring.tallies[event].written.total())
+        == ring.tallies.sum(tally => tally.written.total())
+      and events.sum(event => ring.tallies[event].lost) == ring.tallies.sum(tally => tally.lost)
+  }
+
+  spec all = List.filled_by(ring.tallies.size, event => Size(event))
+  prove all.map(event => ring.tallies[event]) == ring.tallies
+  prove all.sum(event => ring.tallies[event].lost) == ring.tallies.sum(tally => tally.lost)
+  prove all.sum(event => ring.tallies[event].written.total())
+    == ring.tallies.sum(tally => tally.written.total())
+}
+
 // A ring of Slots needed loses nothing of that severity or above, and a smaller one does.
 pub proof fn slots_needed_is_smallest_ring(
   app: App,

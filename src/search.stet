@@ -4,12 +4,22 @@ import ./dump { EventType }
 import ./entry { Entry }
 import ./ring { Ring }
 
+// `is_blank` wouldn't do, since it passes invisible characters that the matcher looks for.
+pub fn is_unfiltered(typed: Str) -> Bool { typed.trim().is_empty() }
+
+pub spec fn has_each_once(events: [Size], count: Size) -> Bool {
+  is_permutation(events, List.filled_by(count, event => Size(event)))
+}
+
 // Returns the best match first, or with nothing typed, the most severe event type first.
 pub fn matching_events(types: [EventType], typed: Str) -> List<Size> {
   claim every event in result { event < types.size }
+  claim if is_unfiltered(typed) { has_each_once(result, types.size) }
 
   events = List.filled_by(types.size, event => Size(event))
   by_severity = events.sorted_by(event => -Int(types[event].severity))
+  if is_unfiltered(typed) { return by_severity }
+
   names = by_severity.map(event => "{types[event].name}")
   fuzzy.query(typed).best_match_indexes(names, names.size).map(at => by_severity[at])
 }

@@ -1182,5 +1182,8 @@ test "each kind of space is a plain one inside a file's name" {
 test "an invisible filter that isn't a space doesn't pass for all events" {
   (joiner, page) = (each<Str>("\u{200c}", "\u{200d}", "\u{2060}"), each<Str>("", "\t", "\t\t"))
   totals = screen_after(["/{joiner}\r{page}"]).filter(line => line.contains(" written = "))
-  expect totals == ["Matching \"{joiner}\": 0 written = 0 retained + 0 lost"]
+
+  // The screen leaves out U+2060, which takes no cell and joins no letters.
+  drawn = joiner.replace("\u{2060}", "")
+  expect totals == ["Matching \"{drawn}\": 0 written = 0 retained + 0 lost"]
 }
