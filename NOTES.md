@@ -29,6 +29,7 @@
 18. An event's name never stops a dump from opening, and never changes a count.
 19. A prompt treats every kind of space as a plain one.
 20. "All events" always counts every event.
+21. The viewer reads only the dump that it's given, and the file that a save would replace.
 
 ## Other rules
 - README.md's format is the device's, and each counter carries into a 32-bit count of its wraps.

@@ -183,9 +183,12 @@ Saving:
   the name was free at first, it asks the system to replace nothing.
 - No step of a save changes a row, count or chosen entry, whether it succeeds, fails or is canceled.
 
-The compiler also checks that only loading and saving use files, and that loading only reads. Only
-the decoder is proved not to panic, and that leaves out running out of memory. The other proofs say
-nothing about a call that panics.
+Files:
+- The viewer reads only the dump that the command line names, and the file that a save would
+  replace, which has the typed name and is in the working folder. Only saving changes any file.
+
+Only the decoder is proved not to panic, and that leaves out running out of memory. The other proofs
+say nothing about a call that panics.
 
 ## What's only tested or checked
 The proofs start at the bytes that are given to the decoder, and stop at the viewer's state. So
@@ -196,9 +199,9 @@ these are only tested:
 - That each kind of space is a plain one at a prompt, and the keys that edit there.
 - Reading and showing times and boots, reading a severity's name, the refusals at a prompt, the
   length of each step, and which number of slots a key asks for.
-- Which file a save goes to, and its messages. Saves are tried with each call to the disk failing in
-  turn, a full disk, power cuts, and another file arriving before each call. The file is compared
-  with a plain device's rows, and read back by two CSV readers.
+- A save's messages, and what it leaves on the disk. Saves are tried with each call to the disk
+  failing in turn, a full disk, power cuts, and another file arriving before each call. The file is
+  compared with a plain device's rows, and read back by two CSV readers.
 - What each key does and all that's drawn, including the warning, the replay's banner, the Boot
   column and the words on Coverage and in the line. The pages and the line are compared with a plain
   device after generated filters or replays, and the selection with a plain viewer's on generated
@@ -206,5 +209,5 @@ these are only tested:
 
 The tests include a dump of a million entries and 65,535 event types, and one of a million boots,
 which is also saved. At run time, a row that the screen selects is checked to exist, and the runtime
-lets the program write only inside the folder where it was started. It doesn't limit what's read, so
-that a dump can be linked into that folder from elsewhere.
+lets the program write only inside the folder where it was started. What's read is limited by the
+proof and not by the runtime, so that a dump can be linked into that folder from elsewhere.

@@ -3,6 +3,7 @@ stet 55 sha384:26ddffcae810c9e652173bd82c143449b901fbec22662ef3d37be99e9c436ea6b
 // All that this program may access. If its code needs more, stet check says what to add.
 limits src/main.stet
   // With just $1 here, a dump that's linked into the working folder from elsewhere wouldn't open,
-  // since a link can't lead out of a folder that may be edited.
+  // since a link can't lead out of a folder that may be edited. The claims on main, load and
+  // report.save say which files are read.
   may read anything
   may edit .

@@ -39,7 +39,9 @@ fn run_on_screen(edit app: App) -> ui.Ending {
 // Reads the header first, so that a disk image or a device that's named by mistake isn't read
 // whole.
 fn load(path: Path) -> dump.Dump {
-  claim never uses files except [files.read]
+  // It opens just this file, and only reads it.
+  claim never uses files except [io.reader, io.Reader.fill, io.Reader.read_all]
+  claim before io.reader(opened) { opened == path }
 
   var input = io.reader(path)
   _ = input.fill(dump.header_size)
@@ -82,6 +84,14 @@ fn write_sample() -> u8 {
 fn main() -> u8 {
   // Loading a dump and saving the rows are all that the viewer does with files.
   claim never uses files except [load, report.save]
+  claim never uses report.save except [App.save_as_typed_name]
+
+  // What's loaded is the dump that the command line names.
+  claim before load(path) {
+    any cli.read<Options>(_, _, _, _, _) returned given {
+      given.file is some(file) and path == file.path()
+    }
+  }
 
   options = cli.read<Options>("ringview") catch e { return cli.report(e) }
   if options.file is some(file) { browse(file) } else { write_sample() }

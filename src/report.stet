@@ -6,6 +6,7 @@ import ./dump { EventType }
 import ./entry { Entry }
 
 const heading = "boot,time,severity,event,value\n"
+const working_folder: Path = "."
 
 // What has the name that a save was refused for.
 pub table InTheWay | reason: Str {
@@ -16,13 +17,14 @@ pub table InTheWay | reason: Str {
 // Writes the rows to the file of this name in the working folder, in place of an earlier report.
 pub fn save(name: Str, events: [EventType], rows: [Entry]) {
   claim never uses files except [io.Folder.open_to_edit, try_save, io.Folder.sync]
-  claim before try_save(_, to, types, entries) {
-    to == name and types == events and entries == rows
+  claim before io.Folder.open_to_edit(path) { path == working_folder }
+  claim before try_save(within, to, types, entries) {
+    io.Folder.open_to_edit returned within and to == name and types == events and entries == rows
   }
 
   claim succeeds == try_save returned _
 
-  folder = io.Folder.open_to_edit(".")
+  folder = io.Folder.open_to_edit(working_folder)
 
   // If a file took a free name meanwhile, start again as if it had been there all along.
   try_save(folder, name, events, rows) catch io.Error { reason: :exists, .. } {
@@ -37,11 +39,12 @@ fn try_save(folder: io.Folder, name: Str, events: [EventType], rows: [Entry]) {
   // Only the commit replaces a file. It comes once the rows are on the disk, and the name has been
   // checked since then.
   claim never uses files except [
-    files.read,
+    check_name,
     file_changes.with_uncommitted_file_in,
     write_rows,
     PendingFile.commit_unsynced,
   ]
+  claim before check_name(within, checked) { within == folder and checked == name }
   claim before PendingFile.commit_unsynced(_) {
     write_rows(events: events, rows: rows) returned _
       and after write_rows returned _ { check_name(folder, name) returned _ }
@@ -108,6 +111,10 @@ type Place = free | report
 // Fails unless the name is free or is an earlier report's. That includes a link, and anything else
 // that isn't a file that can be read.
 fn check_name(folder: io.Folder, name: Str) -> Place {
+  // It reads no file but the one of this name.
+  claim never uses files except [io.Folder.open, io.File.read_exact]
+  claim before io.Folder.open(within, opened) { within == folder and opened == name }
+
   claim if succeeds and result is :free { io.Folder.open failed io.Error { reason: :missing, .. } }
   claim every contents: List<u8> {
     if succeeds and result is :report and io.holds(folder.name_of(name), contents) {
