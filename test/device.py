@@ -6,6 +6,7 @@ SLOTS sets the size of the large dumps.
 import collections
 import csv
 import fcntl
+import gzip
 import os
 import pty
 import random
@@ -27,7 +28,8 @@ def save_dump(path, events, capacity, slots, oldest_slot):
     out = bytearray(b"ERNG")
     out += struct.pack("<HHIII", 1, len(events), capacity, len(slots) // 12, oldest_slot)
     for name, severity, written in events:
-        out += struct.pack("<32sHHI", name.encode(), severity, written & 0xFFFF, written >> 16)
+        stored = name if isinstance(name, bytes) else name.encode()
+        out += struct.pack("<32sHHI", stored, severity, written & 0xFFFF, written >> 16)
     slots = slots.ljust(capacity * 12, b"\xff")
     split = (capacity - oldest_slot) * 12
     out += slots[split:] + slots[:split]
@@ -210,9 +212,12 @@ def check_saving_beside_dumps():
     os.symlink("../archive/pump.ring", "latest.ring")
     os.link("../archive/pump.ring", "pump.ring")
     os.mkfifo("pipe")
+    with open("pump.ring.gz", "wb") as file:
+        file.write(gzip.compress(dump))
     viewer = Viewer("latest.ring")
     viewer.press("wlatest.ring\r", "Can't save latest.ring: it's a symbolic link,")
     viewer.press("\x15pump.ring\r", "Can't save pump.ring: it's a dump,")
+    viewer.press("\x15pump.ring.gz\u00a0\r", "Can't save pump.ring.gz: it's already there,")
     viewer.press("\x15pipe\r", "Can't save pipe: it's a pipe,")
     viewer.cancel()
     assert list(viewer.save("a.csv")) == [
@@ -227,12 +232,27 @@ def check_saving_beside_dumps():
     viewer.quit()
     assert contents("a.csv") == earlier
     assert contents("latest.ring") == contents("pump.ring") == dump
-    assert sorted(os.listdir()) == ["a.csv", "latest.ring", "pipe", "pump.ring"]
+    assert gzip.decompress(contents("pump.ring.gz")) == dump
+    assert sorted(os.listdir()) == ["a.csv", "latest.ring", "pipe", "pump.ring", "pump.ring.gz"]
     os.chdir("..")
+
+
+def check_odd_names():
+    types = 65_535
+    events = [(b"" if event % 2 else b"\xff" * 32, event % 4, 1) for event in range(types)]
+    save_dump("odd.ring", events, types, b"".join(slot(at, at, at) for at in range(types)), 0)
+
+    viewer = Viewer("odd.ring")
+    viewer.press("/\u3000\r", "All events: 65,535 written = 65,535 retained + 0 lost")
+    names = [row[3] for row in viewer.save("odd.csv")]
+    assert names == [f"event_{at}" if at % 2 else "\ufffd" * 32 for at in range(types)]
+    viewer.press("/evnt\u200b65533\r", "info event_65533 65533", "1 written = 1 retained + 0 lost")
+    viewer.quit()
 
 
 check_against_a_plain_device()
 check_a_large_dump()
 check_a_boot_for_every_entry()
 check_the_sample()
+check_odd_names()
 check_saving_beside_dumps()
