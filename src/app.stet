@@ -261,6 +261,8 @@ fn App.set_filter(edit self, filter: Str) {
 }
 
 pub fn App.shows_all_events(self) -> Bool {
+  claim if @filter.bytes.all(byte => byte == ' ') { result }
+
   // The totals then count every event, and so hide no write and no loss.
   claim if result {
     @totals.written == @ring.tallies.sum(tally => tally.written.total())

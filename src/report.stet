@@ -53,7 +53,8 @@ fn try_save(folder: io.Folder, name: Str, events: [EventType], rows: [Entry]) {
   claim before file_changes.with_uncommitted_file_in(within, to, options, _) {
     within == folder
       and to == name
-      and (options.overwrite is :nothing or check_name(folder, name) returned :report)
+      and ((options.overwrite is :nothing and check_name(folder, name) returned :free)
+        or check_name(folder, name) returned :report)
   }
 
   claim succeeds == file_changes.with_uncommitted_file_in returned _
