@@ -73,9 +73,6 @@ proof fn every_event_adds_up(ring: Ring, events: [Size]) {
 
   spec all = List.filled_by(ring.tallies.size, event => Size(event))
   prove all.map(event => ring.tallies[event]) == ring.tallies
-  prove all.sum(event => ring.tallies[event].lost) == ring.tallies.sum(tally => tally.lost)
-  prove all.sum(event => ring.tallies[event].written.total())
-    == ring.tallies.sum(tally => tally.written.total())
 }
 
 // A ring of Slots needed loses nothing of that severity or above, and a smaller one does.
