@@ -1,11 +1,4 @@
-import ./fixtures { Event, dump_after }
-
-// The fixture numbers its entries, so this makes those of one time and event identical.
-fn without_values(numbered: Dump) -> Dump {
-  entries = numbered.ring.entries.map(entry => Entry { ..entry, value: 0 })
-  counters = numbered.ring.tallies.map(tally => tally.written)
-  Dump { ..numbered, ring: Ring.restore(numbered.ring.capacity, entries, counters) }
-}
+import ./fixtures { Event, dump_after, without_values }
 
 // Three resets, each logged alike. They're in one boot unless the clock moves on between them.
 fn dump_of_three_resets(clock_moves: Bool) -> Dump {

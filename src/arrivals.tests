@@ -4,10 +4,9 @@ import extra/tui
 import server/scenarios {
   HostProcess, becomes_true, main_host, read_file_bytes, remove_file, start_command, write_file,
 }
-import ./fixtures { small_dump }
+import ./fixtures { earlier_report, small_dump }
 import ./main
 
-const earlier_report = "boot,time,severity,event,value\n1,0d 00:00:01.000,info,start,1\n"
 const dump_refusal = "Can't save late.ring: it's a dump, which the viewer never changes."
 const other_refusal = "Can't save late.ring: it's already there, and isn't a saved report."
 const saved = "Saved 6 entries to late.ring."

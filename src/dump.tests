@@ -1,5 +1,5 @@
 import codec
-import ./fixtures
+import ./fixtures { patched, sealed }
 
 // A ring of three slots, written out by hand. Its entries start in the last slot and wrap around.
 fn body() -> List<u8> {
@@ -14,17 +14,8 @@ fn body() -> List<u8> {
   codec.from_hex(hex.join("").replace(" ", "")) else panic("it's hex")
 }
 
-fn sealed(take bytes: List<u8>) -> List<u8> {
-  bytes.put_le32(crc.crc32(0, bytes))
-  bytes
-}
-
 // Returns the dump with one byte changed, and a checksum to match.
-fn with_byte(at: Size, byte: u8) -> List<u8> {
-  var bytes = body()
-  bytes[at] = byte
-  sealed(bytes)
-}
+fn with_byte(at: Size, byte: u8) -> List<u8> { patched(sealed(body()), at, [byte]) }
 
 test "a dump's entries come out in write order, with exact counts" {
   dump = decode(sealed(body()))

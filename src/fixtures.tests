@@ -1,6 +1,7 @@
-// Small dumps for the tests of the viewer.
+// Small dumps and files for the tests, and ways to alter them.
 import crc
 import ./boots
+import ./counter { Counter, Total }
 import ./dump { Dump, EventType }
 import ./entry { Entry, Severity }
 import ./ring { Ring }
@@ -13,23 +14,54 @@ pub table Event | severity: Severity {
   watchdog      | :fault
 }
 
-// Returns the dump of a device's ring, with its boots numbered as they are when a dump is read.
-pub fn dump_of(events: [EventType], device: Ring) -> Dump {
-  var entries = copy device.entries
-  boots.number(edit entries)
-  counters = device.tallies.map(tally => tally.written)
-  Dump { events, ring: Ring.restore(device.capacity, entries, counters) }
+// What a device stores of its ring.
+data Stored { slots: Size, entries: List<Entry>, counters: List<Counter> }
+
+// Returns the dump of a ring, after a change to what's stored.
+fn restored(events: [EventType], ring: Ring, change: fn(edit Stored)) -> Dump {
+  counters = ring.tallies.map(tally => tally.written)
+  var stored = Stored { slots: ring.capacity, entries: ring.entries, counters }
+  change(edit stored)
+  Dump { events, ring: Ring.restore(stored.slots, stored.entries, stored.counters) }
 }
 
-// Returns a dump's bytes with other names for its first event types, and a checksum to match.
+// Returns the dump of a device's ring, with its boots numbered as they are when a dump is read.
+pub fn dump_of(events: [EventType], device: Ring) -> Dump {
+  restored(events, device, (edit stored) => boots.number(edit stored.entries))
+}
+
+// Changes just the event's counter, so any further writes count as lost.
+pub fn with_written(dump: Dump, event: Event, written: Total) -> Dump {
+  restored(dump.events, dump.ring, (edit stored) => {
+    stored.counters[Int(event)] = Counter.new(written)
+  })
+}
+
+// Makes the entries of one time and event identical.
+pub fn without_values(dump: Dump) -> Dump {
+  restored(dump.events, dump.ring, (edit stored) => {
+    for edit entry in stored.entries { entry.value = 0 }
+  })
+}
+
+// Adds the checksum that ends a dump.
+pub fn sealed(take body: List<u8>) -> List<u8> {
+  body.put_le32(crc.crc32(0, body))
+  body
+}
+
+// Returns a dump's bytes with `patch` written over them at `at`, and a checksum to match.
+pub fn patched(bytes: [u8], at: Size, patch: [u8]) -> List<u8> {
+  sealed(concat([bytes[..at], patch, bytes[at + patch.size..bytes.size - 4]]))
+}
+
+// Returns a dump's bytes with other names for its first event types.
 pub fn encode_with_names(dump: Dump, names: [List<u8>]) -> List<u8> {
   var bytes = dump.encode()
   for event, name in names {
-    for at in 0..32 { bytes[20 + 40 * event + at] = name.get(at) else 0 }
+    bytes = patched(bytes, 20 + 40 * event, List.filled_by(32, at => name.get(at) else 0))
   }
 
-  bytes.truncate(bytes.size - 4)
-  bytes.put_le32(crc.crc32(0, bytes))
   bytes
 }
 
@@ -121,6 +153,7 @@ pub fn ten_writes() -> Dump {
 // The same entries and counters in eight slots, so the device lost entries that it had room for.
 pub fn ten_writes_with_room() -> Dump {
   full = ten_writes()
-  counters = full.ring.tallies.map(tally => tally.written)
-  Dump { ..full, ring: Ring.restore(8, full.ring.entries, counters) }
+  restored(full.events, full.ring, (edit stored) => { stored.slots = 8 })
 }
+
+pub const earlier_report = "boot,time,severity,event,value\n1,0d 00:00:01.000,info,start,1\n"

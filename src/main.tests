@@ -1,9 +1,8 @@
 // These tests run the real main on a fake terminal. Time is simulated, so waiting takes no time.
-import crc
 import sockets { FakeSignals }
 import system { FakeDisk, FakeEnv, FakeLog, FakeStdin, FakeStdout }
 import unix { FakeTerminal }
-import ./fixtures { small_dump }
+import ./fixtures { dump_after, patched, small_dump }
 
 fn disk_with_dump() -> FakeDisk {
   var disk = FakeDisk.new()
@@ -66,21 +65,14 @@ test "each refusal gives its reason, and leaves the file as it was" {
     (262, 5, "slot 3 holds an unknown event type"),
     (174, 1, "it holds more brownout entries than its counter says were written"),
   )
-  var damaged = small_dump().encode()
-  damaged[at] = byte
-  damaged.truncate(damaged.size - 4)
-  damaged.put_le32(crc.crc32(0, damaged))
+  damaged = patched(small_dump().encode(), at, [byte])
   Fs.files["pump.ring"] = damaged
   expect main() == 1 and has_logged("ringview: can't load pump.ring: {reason}")
   expect Stdout.out.is_empty() and Fs.files["pump.ring"] == damaged
 }
 
 test "a counter that says that a retained entry was never written is refused" {
-  var bytes = fixtures.dump_after(4, [(1, :brownout)]).encode()
-  bytes[174] = 0
-  bytes.truncate(bytes.size - 4)
-  bytes.put_le32(crc.crc32(0, bytes))
-  Fs.files["pump.ring"] = bytes
+  Fs.files["pump.ring"] = patched(dump_after(4, [(1, :brownout)]).encode(), 174, [0])
   expect main() == 1
   expect has_logged("it holds more brownout entries than its counter says were written")
 }

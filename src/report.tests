@@ -1,7 +1,7 @@
 import csv
 import file_details
 import system { FakeDisk }
-import ./fixtures { small_dump, ten_writes }
+import ./fixtures { earlier_report, small_dump, ten_writes }
 
 with Fs, Disk, FileInfo, FileControl = FakeDisk.new()
 
@@ -57,8 +57,6 @@ const ten_writes_file = """
   2,0d 00:55:00.000,warning,sag,10
 
   """
-
-const earlier_report = "boot,time,severity,event,value\n1,0d 00:00:01.000,info,start,1\n"
 
 test "a save writes the heading and the rows in order, and they outlast a power cut" {
   save_ten_writes("a.csv")

@@ -2,10 +2,12 @@
 import gzip
 import io
 import system { FakeDisk }
-import ./counter { Counter }
+import ./counter
 import ./dump { Dump, EventType }
 import ./entry { Entry }
-import ./fixtures { dump_after, small_dump, ten_writes, ten_writes_with_room, three_boots }
+import ./fixtures {
+  dump_after, small_dump, ten_writes, ten_writes_with_room, three_boots, with_written,
+}
 import ./ring { Ring }
 import ./sample
 
@@ -547,29 +549,21 @@ test "the keys' hints fit in 80 columns, and show the step" {
 }
 
 test "a device that lost a fault but kept a tick is shown, with a warning" {
-  good = small_dump()
-  var counters = good.ring.tallies.map(tally => tally.written)
-  counters[Int(fixtures.Event.watchdog)] = Counter.new(1)
-  screen = screen_after(["\t"], Dump { ..good, ring: Ring.restore(6, good.ring.entries, counters) })
+  screen = screen_after(["\t"], with_written(small_dump(), :watchdog, 1))
   expect screen[1] == "This device lost entries that it should have kept, so a replay isn't exact."
   expect screen.has("watchdog fault 1 0 1 0")
 }
 
 test "a device that lost a fault but kept only warnings and faults gets the warning too" {
   good = dump_after(2, [(1, :battery_low), (2, :brownout)])
-  var counters = good.ring.tallies.map(tally => tally.written)
-  counters[Int(fixtures.Event.watchdog)] = Counter.new(1)
-  broken = Dump { ..good, ring: Ring.restore(2, good.ring.entries, counters) }
+  broken = with_written(good, :watchdog, 1)
   keys = each("", "-", "/brwn\r")
   expect screen_after([keys], broken)[1].starts_with("This device lost entries")
   expect not screen_after([keys], good)[1].starts_with("This device lost entries")
 }
 
 test "the summary gives up other columns before it cuts a name or a count" {
-  good = small_dump()
-  var counters = good.ring.tallies.map(tally => tally.written)
-  counters[Int(fixtures.Event.tick)] = Counter.new(counter.max_total)
-  busy = Dump { ..good, ring: Ring.restore(6, good.ring.entries, counters) }
+  busy = with_written(small_dump(), :tick, counter.max_total)
   expect screen_after(["\t", "-"], busy).has("tick 281,474,976,710,655 0 281,474,976,710,655 1")
 
   var wordy = small_dump()
@@ -659,10 +653,7 @@ test "looking at Coverage leaves the other pages and a hidden choice as they wer
 // Twelve boots, each with one tick on day 999, from a device that wrote this many ticks.
 fn busy_dump(ticks: counter.Total) -> Dump {
   writes = List.filled_by(12, at => (86_399_999 - at, fixtures.Event.tick))
-  quiet = dump_after(12, writes)
-  var counters = quiet.ring.tallies.map(tally => tally.written)
-  counters[Int(fixtures.Event.tick)] = Counter.new(ticks)
-  Dump { ..quiet, ring: Ring.restore(12, quiet.ring.entries, counters) }
+  with_written(dump_after(12, writes), :tick, ticks)
 }
 
 test "counts in the billions fit whole in 80 columns, beside a boot and a time" {
