@@ -1,22 +1,22 @@
-import ./fixtures { Event, dump_after, without_values }
+import ./fixtures { Event, Second, TimedWrites, UsualEvent, dump_after, without_values }
 
 // Three resets, each logged alike. They're in one boot unless the clock moves on between them.
 fn dump_of_three_resets(clock_moves: Bool) -> Dump {
   without_values(dump_after(6, [
-    (0, :watchdog),
-    (if clock_moves { 5 } else { 0 }, :tick),
-    (0, :watchdog),
-    (if clock_moves { 7 } else { 0 }, :tick),
-    (0, :watchdog),
+    (0s, :watchdog),
+    (if clock_moves { 5s } else { 0s }, :tick),
+    (0s, :watchdog),
+    (if clock_moves { 7s } else { 0s }, :tick),
+    (0s, :watchdog),
   ]))
 }
 
 test "the selection stays on its entry among others with the same time" {
   var app = App.new("burst.ring", dump_after(6, [
-    (1, :tick),
-    (1, :brownout),
-    (1, :brownout),
-    (1, :brownout),
+    (1s, :tick),
+    (1s, :brownout),
+    (1s, :brownout),
+    (1s, :brownout),
   ]))
   app.select(2)
   app.set_filter("brwn")
@@ -45,28 +45,26 @@ test "the selection stays on its entry among identical ones" {
 }
 
 test "a hidden entry gives way to the nearest in its boot, and comes back" {
-  writes: List<(Int, Event)> = [
-    (50, :brownout),
-    (9, :tick),
-    (10, :brownout),
-    (10, :brownout),
-    (3, :brownout),
+  writes: List<(Duration, Event)> = [
+    (50s, :brownout),
+    (9s, :tick),
+    (10s, :brownout),
+    (10s, :brownout),
+    (3s, :brownout),
   ]
   var app = App.new("pump.ring", dump_after(6, writes))
   app.select(1)
   if each(true, false) { app.set_filter("brwn") } else { app.replay(4) }
-  expect app.rows.value[app.selected].value == 2
+  expect app.rows.value[app.selected].value == 3
   app.go_back()
   expect app.selected == 1
 }
 
-// With so few times, the clock often goes back or stands still, and rows are often equally near.
-type Second = Int where 0 <= it <= 4
 type TypedBoot = Int where 0 <= it <= 5
 
 type Action =
   | select(u8)
-  | filter(Event)
+  | filter(UsualEvent)
   | replay(u8)
   | back
   | go_to(Second)
@@ -74,7 +72,6 @@ type Action =
   | go_to_first(Severity)
 
 type Actions = List<Action> where it.size <= 8
-type Writes = List<(Bool, Event)> where it.size <= 12
 
 fn App.act(edit self, action: Action) {
   match action {
@@ -97,11 +94,14 @@ fn App.enter_time(edit self, typed: Str) {
   @accept_prompt()
 }
 
+// Each write is at one of just two times, so that many are identical.
+type Burst = List<(Bool, UsualEvent)> where it.size <= 12
+
 test "the same write is selected whether or not its entry has identical copies" (
-  writes: Writes,
+  writes: Burst,
   actions: Actions,
 ) {
-  numbered = dump_after(8, writes.map(((is_late, event)) => (Int(is_late), event)))
+  numbered = dump_after(8, writes.map(((is_late, event)) => (1s * Int(is_late), event)))
   var apart = App.new("a.ring", numbered), alike = App.new("b.ring", without_values(numbered))
   for action in actions {
     apart.act(action)
@@ -134,13 +134,13 @@ fn plain_selection(app: App, chosen: Entry) -> Entry? {
   rows.first_where(row => row.value > chosen.value)
 }
 
-type TimedWrites = List<(Second, Event)> where 1 <= it.size <= 12
+type SomeWrites = TimedWrites where not it.is_empty()
 
 test "whatever the clock did, the selection is the one that a plain viewer would make" (
-  writes: TimedWrites,
+  writes: SomeWrites,
   actions: Actions,
 ) {
-  dump = dump_after(8, writes.map(((second, event)) => (Int(second), event)))
+  dump = dump_after(8, writes.map(((second, event)) => (1s * second, event)))
   var app = App.new("boots.ring", dump), chosen = dump.ring.entries[dump.ring.entries.size - 1]
   for action in actions {
     if plain_selection(app, chosen) is some(selected) {

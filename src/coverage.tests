@@ -1,6 +1,8 @@
 import ./counter { Counter, max_total }
 import ./dump { Dump }
-import ./fixtures { Event, dump_after, ten_writes, ten_writes_with_room }
+import ./fixtures {
+  Event, UntimedWrites, dump_after, ten_writes, ten_writes_with_room, usual_events,
+}
 
 fn coverage_of(dump: Dump) -> List<Coverage> {
   by_rank(dump.events, dump.ring, dump.follows_drop_rule())
@@ -20,7 +22,7 @@ test "if the device broke the drop rule, only a severity that lost nothing is kn
 }
 
 test "a severity that was never written is complete, and a ring has at least one slot" {
-  rows = coverage_of(dump_after(4, [(1, :tick), (2, :tick)]))
+  rows = coverage_of(dump_after(4, [(1s, :tick), (2s, :tick)]))
   expect rows.all(row => row.complete_from is :start)
   expect rows.map(row => row.slots_needed) == [2, 1, 1, 1]
 }
@@ -32,18 +34,17 @@ test "the most event types, each with a full counter, add up exactly" {
   expect rows.all(row => row.slots_needed == rows[3].written)
 }
 
-type Writes = List<Event> where it.size <= 12
-
 test "the slots needed are those of the smallest ring that loses nothing so severe" (
-  events: Writes,
+  events: UntimedWrites,
   severity: Severity,
 ) {
-  writes = events.map(event => (0, event))
+  writes: List<(Duration, Event)> = events.map(event => (0s, event))
   needed = coverage_of(dump_after(3, writes))[Int(severity)].slots_needed
-  for slots in 1..=13 {
+  for slots in 1..=21 {
     tallies = dump_after(slots, writes).ring.tallies
-    loses =
-      Event.all.any(event => Int(event.severity) >= Int(severity) and tallies[Int(event)].lost > 0)
+    loses = usual_events.any(
+      event => Int(event.severity) >= Int(severity) and tallies[Int(event)].lost > 0
+    )
     expect loses == (slots < needed)
   }
 }

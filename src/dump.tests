@@ -34,7 +34,7 @@ test "a dump's entries come out in write order, with exact counts" {
 }
 
 test "boots are numbered in write order, and not in the order of the slots" {
-  writes = [5, 9, 0, 7, 6].map(seconds => (seconds, fixtures.Event.tick))
+  writes = [5, 9, 0, 7, 6].map(seconds => (1s * seconds, fixtures.Event.tick))
   dump = decode(fixtures.dump_after(6, writes).encode(each(0..6)))
   expect dump.ring.entries.map(entry => Int(entry.boot)) == [1, 1, 2, 2, 3]
 }
@@ -107,9 +107,9 @@ const name_bytes: [u8] = [0, 'a', 0x80, 0xa9, 0xc3, 0xe2, 0xf0, 0xff]
 
 test "whatever its names hold, a dump opens with the same entries and counts" (
   picks: List<List<u8>>,
-  writes: List<fixtures.Event>,
+  writes: List<fixtures.UsualEvent>,
 ) {
-  dump = fixtures.dump_after(4, writes.map(event => (1, event)))
+  dump = fixtures.dump_after(4, writes.map(event => (1s, event)))
   names = picks.first_items(5).map(name => name.map(pick => name_bytes[pick % name_bytes.size]))
   renamed = decode(fixtures.encode_with_names(dump, names))
   expect renamed.ring == dump.ring
@@ -118,9 +118,9 @@ test "whatever its names hold, a dump opens with the same entries and counts" (
 
 test "a ring that works is never accused of breaking the drop rule" (
   spare: u8,
-  writes: List<fixtures.Event>,
+  writes: List<fixtures.UsualEvent>,
 ) {
-  expect fixtures.dump_after(1 + spare % 6, writes.map(event => (1, event))).follows_drop_rule()
+  expect fixtures.dump_after(1 + spare % 6, writes.map(event => (1s, event))).follows_drop_rule()
 }
 
 test "a loss with room to spare breaks the drop rule" {

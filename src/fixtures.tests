@@ -12,6 +12,94 @@ pub table Event | severity: Severity {
   battery_low   | :warning
   brownout      | :fault
   watchdog      | :fault
+  start         | :info
+  stall         | :warning
+  sag           | :warning
+}
+
+// The event types of a test's device, unless it names others. Generated writes have just these
+// few, so that they often share one.
+pub const usual_events: List<Event> = [:tick, :radio_tx, :battery_low, :brownout, :watchdog]
+
+pub type UsualEvent = Event where usual_events.has(it)
+
+// With so few times, the clock often goes back or stands still, and rows are often equally near.
+pub type Second = Int where 0 <= it <= 4
+
+pub type TimedWrites = List<(Second, UsualEvent)> where it.size <= 12
+pub type UntimedWrites = List<UsualEvent> where it.size <= 20
+
+// Returns the dump of a device that made these writes, each at its time on the device's clock. A
+// write's value is its number, from 1.
+pub fn dump_after(
+  slots: Size,
+  writes: [(Duration, Event)],
+  events: [Event] = usual_events,
+) -> Dump {
+  var device = Ring.new(slots, events.size)
+  for at, (time, event) in writes {
+    device.write(Entry {
+      time: time.ms(),
+      event: u16(events.find(event) else panic("the device has no {event.name}")),
+      severity: event.severity,
+      value: u32(at + 1),
+    })
+  }
+
+  dump_of(events.map(event => EventType { name: event.name, severity: event.severity }), device)
+}
+
+// Eight writes to six slots, which lose the first two ticks.
+pub fn small_dump() -> Dump {
+  dump_after(6, [
+    (1s, :tick),
+    (10s, :brownout),
+    (20s, :radio_tx),
+    (30s, :tick),
+    (100s, :battery_low),
+    (130s, :brownout),
+    (4000s, :radio_tx),
+    (4001s, :tick),
+  ])
+}
+
+// Nine entries from three boots, with nothing lost.
+pub fn three_boots() -> Dump {
+  writes: List<(Duration, Event)> = [
+    (0m, :start),
+    (30m, :tick),
+    (58m, :brownout),
+    (0m, :start),
+    (90m, :stall),
+    (120m, :brownout),
+    (0m, :start),
+    (29m, :tick),
+    (59m, :tick),
+  ]
+  dump_after(16, writes, [:tick, :start, :stall, :brownout])
+}
+
+// Ten writes to six slots, which keep number 3 from boot 1, and 5, 6, 7, 8 and 10 from boot 2.
+pub fn ten_writes() -> Dump {
+  writes: List<(Duration, Event)> = [
+    (0m, :start),
+    (10m, :stall),
+    (50m, :brownout),
+    (0m, :start),
+    (20m, :brownout),
+    (20m, :sag),
+    (30m, :brownout),
+    (40m, :stall),
+    (45m, :tick),
+    (55m, :sag),
+  ]
+  dump_after(6, writes, [:tick, :start, :stall, :brownout, :sag])
+}
+
+// The same entries and counters in eight slots, so the device lost entries that it had room for.
+pub fn ten_writes_with_room() -> Dump {
+  full = ten_writes()
+  restored(full.events, full.ring, (edit stored) => { stored.slots = 8 })
 }
 
 // What a device stores of its ring.
@@ -31,7 +119,7 @@ pub fn dump_of(events: [EventType], device: Ring) -> Dump {
 }
 
 // Changes just the event's counter, so any further writes count as lost.
-pub fn with_written(dump: Dump, event: Event, written: Total) -> Dump {
+pub fn with_written(dump: Dump, event: UsualEvent, written: Total) -> Dump {
   restored(dump.events, dump.ring, (edit stored) => {
     stored.counters[Int(event)] = Counter.new(written)
   })
@@ -63,97 +151,6 @@ pub fn encode_with_names(dump: Dump, names: [List<u8>]) -> List<u8> {
   }
 
   bytes
-}
-
-// Each write is a time in seconds and an event. Its value is its position among the writes.
-pub fn dump_after(capacity: Size, writes: [(Int, Event)]) -> Dump {
-  var device = Ring.new(capacity, Event.all.size)
-  for at, (seconds, event) in writes {
-    device.write(Entry {
-      time: seconds * 1000,
-      event: u16(Int(event)),
-      severity: event.severity,
-      value: u32(at),
-    })
-  }
-
-  events = Event.all.map(event => EventType { name: event.name, severity: event.severity })
-  dump_of(events, device)
-}
-
-// Eight writes to six slots, which lose the first two ticks.
-pub fn small_dump() -> Dump {
-  dump_after(6, [
-    (1, :tick),
-    (10, :brownout),
-    (20, :radio_tx),
-    (30, :tick),
-    (100, :battery_low),
-    (130, :brownout),
-    (4000, :radio_tx),
-    (4001, :tick),
-  ])
-}
-
-const tick = 0
-const start = 1
-const stall = 2
-const brownout = 3
-const sag = 4
-
-// Each write is a time in minutes and a position in `events`. Its value is its number, from 1.
-pub fn numbered_dump(events: [EventType], capacity: Size, writes: [(Int, Int)]) -> Dump {
-  var device = Ring.new(capacity, events.size)
-  for at, (minutes, event) in writes {
-    severity = events[event].severity
-    device.write(Entry { time: minutes * 60_000, event: u16(event), severity, value: u32(at + 1) })
-  }
-
-  dump_of(events, device)
-}
-
-const one_of_each_severity: List<EventType> = [
-  EventType { name: "tick", severity: :debug },
-  EventType { name: "start", severity: :info },
-  EventType { name: "stall", severity: :warning },
-  EventType { name: "brownout", severity: :fault },
-]
-
-// Nine entries from three boots, with nothing lost.
-pub fn three_boots() -> Dump {
-  numbered_dump(one_of_each_severity, 16, [
-    (0, start),
-    (30, tick),
-    (58, brownout),
-    (0, start),
-    (90, stall),
-    (120, brownout),
-    (0, start),
-    (29, tick),
-    (59, tick),
-  ])
-}
-
-// Ten writes to six slots, which keep number 3 from boot 1, and 5, 6, 7, 8 and 10 from boot 2.
-pub fn ten_writes() -> Dump {
-  numbered_dump(one_of_each_severity + [EventType { name: "sag", severity: :warning }], 6, [
-    (0, start),
-    (10, stall),
-    (50, brownout),
-    (0, start),
-    (20, brownout),
-    (20, sag),
-    (30, brownout),
-    (40, stall),
-    (45, tick),
-    (55, sag),
-  ])
-}
-
-// The same entries and counters in eight slots, so the device lost entries that it had room for.
-pub fn ten_writes_with_room() -> Dump {
-  full = ten_writes()
-  restored(full.events, full.ring, (edit stored) => { stored.slots = 8 })
 }
 
 pub const earlier_report = "boot,time,severity,event,value\n1,0d 00:00:01.000,info,start,1\n"

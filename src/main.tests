@@ -72,7 +72,7 @@ test "each refusal gives its reason, and leaves the file as it was" {
 }
 
 test "a counter that says that a retained entry was never written is refused" {
-  Fs.files["pump.ring"] = patched(dump_after(4, [(1, :brownout)]).encode(), 174, [0])
+  Fs.files["pump.ring"] = patched(dump_after(4, [(1s, :brownout)]).encode(), 174, [0])
   expect main() == 1
   expect has_logged("it holds more brownout entries than its counter says were written")
 }

@@ -1,5 +1,5 @@
 import ./entry { Severity }
-import ./fixtures { Event, dump_after, small_dump }
+import ./fixtures { UsualEvent, dump_after, small_dump }
 
 fn names_matching(typed: Str) -> List<Text> {
   types = small_dump().events
@@ -23,12 +23,12 @@ fn has_letters_in_order(name: Str, letters: Str) -> Bool {
 }
 
 test "the entries shown are those whose names have the typed letters in order" (
-  writes: List<Event>,
+  writes: List<UsualEvent>,
   picks: List<u8>,
 ) {
   var typed = ""
   for pick in picks.first_items(3) { typed.push("abortw_"[pick % 7]) }
-  dump = dump_after(8, writes.map(event => (1, event)))
+  dump = dump_after(8, writes.map(event => (1s, event)))
   expected =
     dump.ring.entries.filter(entry => has_letters_in_order(dump.events[entry.event].name, typed))
   expect entries_of(dump.ring, matching_events(dump.events, typed)) == expected

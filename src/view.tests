@@ -6,7 +6,8 @@ import ./counter
 import ./dump { Dump, EventType }
 import ./entry { Entry }
 import ./fixtures {
-  dump_after, small_dump, ten_writes, ten_writes_with_room, three_boots, with_written,
+  TimedWrites, UntimedWrites, dump_after, small_dump, ten_writes, ten_writes_with_room, three_boots,
+  with_written,
 }
 import ./ring { Ring }
 import ./sample
@@ -56,19 +57,19 @@ test "the entries are listed in write order" {
   screen = screen_after([])
   expect screen[0] == "Entries Summary Coverage pump.ring 6 of 6 slots used"
   expect screen.filter(line => line.starts_with("0d")) == [
-    "0d 00:00:10.000 fault brownout 1",
-    "0d 00:00:20.000 info radio_tx 2",
-    "0d 00:01:40.000 warning battery_low 4",
-    "0d 00:02:10.000 fault brownout 5",
-    "0d 01:06:40.000 info radio_tx 6",
-    "0d 01:06:41.000 debug tick 7",
+    "0d 00:00:10.000 fault brownout 2",
+    "0d 00:00:20.000 info radio_tx 3",
+    "0d 00:01:40.000 warning battery_low 5",
+    "0d 00:02:10.000 fault brownout 6",
+    "0d 01:06:40.000 info radio_tx 7",
+    "0d 01:06:41.000 debug tick 8",
   ]
 }
 
 test "the newest entry starts selected, and keys move the selection" {
-  expect selection_after([]) == "0d 01:06:41.000 debug tick 7"
-  expect selection_after([up]) == "0d 01:06:40.000 info radio_tx 6"
-  expect selection_after([home]) == "0d 00:00:10.000 fault brownout 1"
+  expect selection_after([]) == "0d 01:06:41.000 debug tick 8"
+  expect selection_after([up]) == "0d 01:06:40.000 info radio_tx 7"
+  expect selection_after([home]) == "0d 00:00:10.000 fault brownout 2"
 }
 
 test "an empty ring says so" {
@@ -94,7 +95,7 @@ test "Tab opens the summary, which lists every event type with the most severe f
 }
 
 test "the summary is exact after a counter wraps" {
-  screen = screen_after(["\t"], dump_after(3, List.filled(65_537, (1, fixtures.Event.tick))))
+  screen = screen_after(["\t"], dump_after(3, List.filled(65_537, (1s, fixtures.Event.tick))))
   expect screen.has("tick debug 65,537 3 65,534 1")
 }
 
@@ -104,7 +105,7 @@ fn entries_after(groups: [Str]) -> List<Text> {
 
 test "typing brwn narrows both pages to brownouts, before Enter" {
   expect entries_after(["/brwn"])
-    == ["0d 00:00:10.000 fault brownout 1", "0d 00:02:10.000 fault brownout 5"]
+    == ["0d 00:00:10.000 fault brownout 2", "0d 00:02:10.000 fault brownout 6"]
   expect screen_after(["/brwn", "\t"])[2..] == [
     "brownout fault 2 2 0 0",
     "Matching \"brwn\": 2 written = 2 retained + 0 lost",
@@ -163,8 +164,8 @@ test "a command's letter is only text at a prompt" {
 test "the selection stays near its entry as the filter changes" {
   expect selection_after([up, "/rad"]) == selection_after([up])
   expect selection_after([up, "/zz", escape]) == selection_after([up])
-  expect selection_after(["/brwn\r", escape]) == "0d 00:02:10.000 fault brownout 5"
-  expect selection_after(["/brwn", up, escape]) == "0d 00:00:10.000 fault brownout 1"
+  expect selection_after(["/brwn\r", escape]) == "0d 00:02:10.000 fault brownout 6"
+  expect selection_after(["/brwn", up, escape]) == "0d 00:00:10.000 fault brownout 2"
 }
 
 test "looking up a count on the summary doesn't lose the user's place among the entries" {
@@ -174,37 +175,37 @@ test "looking up a count on the summary doesn't lose the user's place among the 
 test "a name can't send control codes to the terminal" {
   var dump = small_dump()
   dump.events[0].name = "a\x1b[2J\nb"
-  expect selection_after([], dump) == "0d 01:06:41.000 debug a?[2J?b 7"
+  expect selection_after([], dump) == "0d 01:06:41.000 debug a?[2J?b 8"
 }
 
 test "a name keeps its accents and vowel signs" {
   name = each<Str>("de\u{301}faut", "ไฟดับ", "त्रुटि")
   var dump = small_dump()
   dump.events[0].name = name
-  expect selection_after([], dump) == "0d 01:06:41.000 debug {name} 7"
+  expect selection_after([], dump) == "0d 01:06:41.000 debug {name} 8"
 }
 
 test "Left and Right scroll by time, and s changes how far" {
-  expect selection_after([left]) == "0d 00:02:10.000 fault brownout 5"
-  expect selection_after([home, right]) == "0d 00:01:40.000 warning battery_low 4"
-  expect selection_after([home, "s", right]) == "0d 01:06:40.000 info radio_tx 6"
+  expect selection_after([left]) == "0d 00:02:10.000 fault brownout 6"
+  expect selection_after([home, right]) == "0d 00:01:40.000 warning battery_low 5"
+  expect selection_after([home, "s", right]) == "0d 01:06:40.000 info radio_tx 7"
   expect selection_after(["/zz\r", left, right, escape]) == selection_after([])
 }
 
 test "t goes to the entry that's nearest to a time" {
-  expect selection_after(["t0:01:30\r"]) == "0d 00:01:40.000 warning battery_low 4"
-  expect selection_after(["/brwn\r", "t9d\r"]) == "0d 00:02:10.000 fault brownout 5"
+  expect selection_after(["t0:01:30\r"]) == "0d 00:01:40.000 warning battery_low 5"
+  expect selection_after(["/brwn\r", "t9d\r"]) == "0d 00:02:10.000 fault brownout 6"
 }
 
 test "a time with no day is on the selected entry's day" {
-  days = dump_after(6, [(60, :tick), (7200, :tick), (86_460, :tick), (93_600, :tick)])
-  expect selection_after(["t0:01\r"], days) == "1d 00:01:00.000 debug tick 2"
-  expect selection_after([home, "t2:00\r"], days) == "0d 02:00:00.000 debug tick 1"
+  days = dump_after(6, [(60s, :tick), (7200s, :tick), (86_460s, :tick), (93_600s, :tick)])
+  expect selection_after(["t0:01\r"], days) == "1d 00:01:00.000 debug tick 3"
+  expect selection_after([home, "t2:00\r"], days) == "0d 02:00:00.000 debug tick 2"
 }
 
 test "each step moves as far as its title says" {
   writes = [0, 1, 9, 10, 59, 60, 599, 600, 3599, 3600, 86_399, 86_400, 86_401].map(
-    seconds => (seconds, fixtures.Event.tick)
+    seconds => (1s * seconds, fixtures.Event.tick)
   )
   (presses, title, time) = each(
     (0, "1m", "0d 00:01:00"),
@@ -237,9 +238,9 @@ test "a number of slots can be typed as it's shown" {
 
 test "a replay shows what a smaller ring would have kept and lost" {
   expect entries_after(["r3\r"]) == [
-    "0d 00:00:10.000 fault brownout 1",
-    "0d 00:01:40.000 warning battery_low 4",
-    "0d 00:02:10.000 fault brownout 5",
+    "0d 00:00:10.000 fault brownout 2",
+    "0d 00:01:40.000 warning battery_low 5",
+    "0d 00:02:10.000 fault brownout 6",
   ]
   expect screen_after(["r3\r", "\t"])[..9] == [
     "Entries Summary Coverage pump.ring 3 of 3 slots used",
@@ -255,7 +256,7 @@ test "a replay shows what a smaller ring would have kept and lost" {
 }
 
 test "the banner counts entries and not slots, when the device's ring isn't full" {
-  roomy = dump_after(100, [(1, :tick), (2, :brownout), (3, :tick)])
+  roomy = dump_after(100, [(1s, :tick), (2s, :brownout), (3s, :tick)])
   (slots, lost) =
     each((1, "2 more entries"), (2, "1 more entry"), (3, "0 more entries"), (99, "0 more entries"))
   expect screen_after(["r{slots}\r"], roomy)[..2] == [
@@ -271,14 +272,14 @@ test "the banner counts every event type, whatever the filter" {
 
 test "halving stops at one slot, and doubling or Esc comes back to the device's ring" {
   expect screen_after(["-"]) == screen_after(["r3\r"])
-  expect entries_after(["------"]) == ["0d 00:02:10.000 fault brownout 5"]
+  expect entries_after(["------"]) == ["0d 00:02:10.000 fault brownout 6"]
   expect screen_after(["---", "++++"]) == screen_after([])
   expect screen_after(["/brwn\r", "-", escape]) == screen_after(["-"])
   expect screen_after(["-", escape]) == screen_after([])
 }
 
 test "a filter doesn't change what a replay keeps" {
-  expect entries_after(["/radio\r", "r4\r"]) == ["0d 01:06:40.000 info radio_tx 6"]
+  expect entries_after(["/radio\r", "r4\r"]) == ["0d 01:06:40.000 info radio_tx 7"]
 }
 
 test "only a ring that's no larger than the device's can be replayed" {
@@ -305,7 +306,8 @@ test "a dump with several boots has a Boot column" {
 test "a dump whose clock never goes back has no Boot column" {
   expect screen_after([])[1] == "Time Severity Event Value"
   expect screen_after([], sample.dump())[1] == "Time Severity Event Value"
-  expect screen_after([], dump_after(4, [(7, :tick), (7, :tick)]))[1] == "Time Severity Event Value"
+  expect screen_after([], dump_after(4, [(7s, :tick), (7s, :tick)]))[1]
+    == "Time Severity Event Value"
 }
 
 // Returns the boot and the number of each entry that's shown of `three_boots`.
@@ -347,8 +349,8 @@ test "if the chosen entry's boot has no rows, the last row before it is selected
 }
 
 test "if no row comes before it either, the first row after it is selected" {
-  dump = dump_after(4, [(50, :tick), (1, :brownout), (50, :brownout)])
-  expect selection_after([home, "/brwn"], dump) == "2 0d 00:00:01.000 fault brownout 1"
+  dump = dump_after(4, [(50s, :tick), (1s, :brownout), (50s, :brownout)])
+  expect selection_after([home, "/brwn"], dump) == "2 0d 00:00:01.000 fault brownout 2"
 }
 
 test "a time that names a boot goes to that boot's nearest row, and t then stays there" {
@@ -362,11 +364,11 @@ test "t stays in the boot of the row that's selected in place of a hidden entry"
 }
 
 test "a time with a boot and no day is on day 0" {
-  days = dump_after(6, [(60, :tick), (86_460, :tick), (60, :tick), (86_460, :tick)])
-  expect selection_after(["tb1 0:01\r"], days) == "1 0d 00:01:00.000 debug tick 0"
-  expect selection_after(["tb2 0:01\r"], days) == "2 0d 00:01:00.000 debug tick 2"
-  expect selection_after(["tb1 1d 0:01\r"], days) == "1 1d 00:01:00.000 debug tick 1"
-  expect selection_after(["t0:01\r"], days) == "2 1d 00:01:00.000 debug tick 3"
+  days = dump_after(6, [(60s, :tick), (86_460s, :tick), (60s, :tick), (86_460s, :tick)])
+  expect selection_after(["tb1 0:01\r"], days) == "1 0d 00:01:00.000 debug tick 1"
+  expect selection_after(["tb2 0:01\r"], days) == "2 0d 00:01:00.000 debug tick 3"
+  expect selection_after(["tb1 1d 0:01\r"], days) == "1 1d 00:01:00.000 debug tick 2"
+  expect selection_after(["t0:01\r"], days) == "2 1d 00:01:00.000 debug tick 4"
 }
 
 test "t's hint shows how to name a boot, if there's more than one" {
@@ -434,11 +436,11 @@ const any_keys = [
 ]
 
 test "whatever is pressed, the rows and the totals agree" (
-  writes: List<(u8, fixtures.Event)>,
+  writes: List<(u8, fixtures.UsualEvent)>,
   choices: List<u8>,
   size: (u8, u8),
 ) {
-  dump = dump_after(5, writes.map(((seconds, event)) => (Int(seconds), event)))
+  dump = dump_after(5, writes.map(((seconds, event)) => (1s * seconds, event)))
   var app = App.new("pump.ring", dump), session = ui.Session.new((size.0 % 100, size.1 % 20))
   for choice in choices.first_items(30) {
     session.send_keys(any_keys[choice % any_keys.size])
@@ -470,12 +472,12 @@ fn plain_lines(
 ) -> (List<Text>, List<Text>, Text) {
   kept = positions_kept(writes, slots).filter(at => writes[at].name.starts_with(filter))
   entries = kept.map(at => {
-    fields = "0d 00:00:0{at % 3}.000 {writes[at].severity.name} {writes[at].name} {at}"
+    fields = "0d 00:00:0{at % 3}.000 {writes[at].severity.name} {writes[at].name} {at + 1}"
     boot = 1 + restarts.count(restart => restart <= at)
     if restarts.is_empty() { fields } else { "{boot} {fields}" }
   })
 
-  counts = fixtures.Event.all.filter(event => event.name.starts_with(filter)).map(event => {
+  counts = fixtures.usual_events.filter(event => event.name.starts_with(filter)).map(event => {
     written = writes.count(other => other == event)
     retained = kept.count(at => writes[at] == event)
     "{event.name} {event.severity.name} {written} {retained} {written - retained} 0"
@@ -485,15 +487,14 @@ fn plain_lines(
   (entries, counts, ": {written} written = {kept.size} retained + {written - kept.size} lost")
 }
 
-type Writes = List<fixtures.Event> where it.size <= 20
 type Commands = List<Command> where it.size <= 6
 
 test "after any filters and replays, both pages show what a plain device would have kept" (
-  writes: Writes,
+  writes: UntimedWrites,
   commands: Commands,
 ) {
   device_slots = 5
-  dump = dump_after(device_slots, List.filled_by(writes.size, at => (at % 3, writes[at])))
+  dump = dump_after(device_slots, List.filled_by(writes.size, at => (1s * (at % 3), writes[at])))
   dumped = positions_kept(writes, device_slots)
   restarts = dumped.filter(
     at => dumped.last_where(other => other < at) is some(before) and at % 3 < before % 3
@@ -535,8 +536,9 @@ test "after any filters and replays, both pages show what a plain device would h
     session.send_keys("\t")
     summary_page = lines_of(render(edit session, edit app))
     expect counts.all(row => summary_page.any(line => "{line} ".starts_with("{row} ")))
-    expect summary_page.count(line => fixtures.Event.all.any(event => line.starts_with(event.name)))
-      == counts.size
+    expect summary_page.count(
+      line => fixtures.usual_events.any(event => line.starts_with(event.name))
+    ) == counts.size
     session.send_keys("\t\t")
   }
 }
@@ -555,7 +557,7 @@ test "a device that lost a fault but kept a tick is shown, with a warning" {
 }
 
 test "a device that lost a fault but kept only warnings and faults gets the warning too" {
-  good = dump_after(2, [(1, :battery_low), (2, :brownout)])
+  good = dump_after(2, [(1s, :battery_low), (2s, :brownout)])
   broken = with_written(good, :watchdog, 1)
   keys = each("", "-", "/brwn\r")
   expect screen_after([keys], broken)[1].starts_with("This device lost entries")
@@ -652,7 +654,7 @@ test "looking at Coverage leaves the other pages and a hidden choice as they wer
 
 // Twelve boots, each with one tick on day 999, from a device that wrote this many ticks.
 fn busy_dump(ticks: counter.Total) -> Dump {
-  writes = List.filled_by(12, at => (86_399_999 - at, fixtures.Event.tick))
+  writes = List.filled_by(12, at => (1s * (86_399_999 - at), fixtures.Event.tick))
   with_written(dump_after(12, writes), :tick, ticks)
 }
 
@@ -784,7 +786,7 @@ test "a replay for faults keeps just those, whatever the filter or the replay be
 }
 
 test "a severity that needs just the device's slots ends a replay, and one with no writes needs one" {
-  exact = dump_after(2, [(1, :tick), (2, :radio_tx), (3, :radio_tx)])
+  exact = dump_after(2, [(1s, :tick), (2s, :radio_tx), (3s, :radio_tx)])
   expect screen_after(["-", "rinfo\r"], exact) == screen_after([], exact)
   expect screen_after(["rfault\r"], exact) == screen_after(["r1\r"], exact)
 }
@@ -803,9 +805,6 @@ test "a severity that needs more slots than the device has is refused, and nothi
   expect screen_after(["rwarning\r"], ten_writes()).last()
     == "That needs 7 slots, and the device has 6."
 }
-
-type Second = Int where 0 <= it <= 3
-type TimedWrites = List<(Second, fixtures.Event)> where it.size <= 12
 
 // What a plain device with `slots` would show of a severity. `dumped` has the dump's writes.
 fn plain_coverage(writes: TimedWrites, dumped: [Size], slots: Size, severity: Severity) -> Text {
@@ -838,7 +837,7 @@ test "whatever was written, Coverage reads as a plain device's would" (
   number: u8,
 ) {
   slots = 1 + number % 5
-  dump = dump_after(5, writes.map(((second, event)) => (Int(second), event)))
+  dump = dump_after(5, writes.map(((second, event)) => (1s * second, event)))
   dumped = positions_kept(writes.map(write => write.1), 5)
   expect coverage_after(["r{slots}\r", to_coverage], dump)
     == Severity.all.reversed().map(severity => plain_coverage(writes, dumped, slots, severity))
@@ -857,7 +856,7 @@ test "at every row, the line names each later loss, and nothing but what the rul
     List.filled_by(events.size, at => Size(at)).filter(at => events[at].name.contains(filter))
   lost = matching.filter(at => not kept.has(at))
 
-  dump = dump_after(5, writes.map(((second, event)) => (Int(second), event)))
+  dump = dump_after(5, writes.map(((second, event)) => (1s * second, event)))
   for row, selected in matching.filter(at => kept.has(at)) {
     line = line_after(["/{filter}\r", "r{slots}\r", "{home}{down.repeat(row)}"], dump)
     expect lost.all(at => at < selected or line.contains(events[at].severity.name))
@@ -1034,19 +1033,18 @@ test "after any filter and replay, a save has what a plain device would have kep
   )
   kept = positions_kept(events, slots).filter(at => events[at].name.contains(filter))
 
-  dump = dump_after(5, writes.map(((second, event)) => (Int(second), event)))
+  dump = dump_after(5, writes.map(((second, event)) => (1s * second, event)))
   _ = screen_after(["/{filter}\r", "r{slots}\r", "wa.csv\r"], dump)
   expect saved_rows("a.csv") == kept.map(at => {
     boot = 1 + restarts.count(restart => restart <= at)
-    "{boot},0d 00:00:0{writes[at].0}.000,{events[at].severity.name},{events[at].name},{at}"
+    "{boot},0d 00:00:0{writes[at].0}.000,{events[at].severity.name},{events[at].name},{at + 1}"
   })
 }
 
 // The second name is cut in the middle of a character, and the last two are empty.
 fn odd_names() -> Dump {
-  severities: List<Severity> = [:debug, :fault, :debug, :warning]
-  events = severities.map(severity => EventType { name: "x", severity })
-  device = fixtures.numbered_dump(events, 4, [(10, 0), (20, 1), (30, 3)])
+  writes: List<(Duration, fixtures.Event)> = [(10m, :tick), (20m, :brownout), (30m, :stall)]
+  device = dump_after(4, writes, [:tick, :brownout, :tick, :stall])
   names = [copy "tick".bytes, concat(["temp_", [0xc3]]), [], []]
   dump.decode(fixtures.encode_with_names(device, names))
 }
