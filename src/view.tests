@@ -7,10 +7,11 @@ import ./dump { Dump, EventType }
 import ./entry { Entry }
 import ./fixtures {
   TimedWrites, UntimedWrites, dump_after, small_dump, ten_writes, ten_writes_with_room, three_boots,
-  with_written,
+  usual_events, with_written,
 }
 import ./ring { Ring }
 import ./sample
+import ./screens/plain_device { PlainDevice, device_slots }
 
 with Fs, Disk, FileInfo, FileControl = FakeDisk.new()
 
@@ -103,7 +104,7 @@ fn entries_after(groups: [Str]) -> List<Text> {
   screen_after(groups).filter(line => line.starts_with("0d"))
 }
 
-test "typing brwn narrows both pages to brownouts, before Enter" {
+test "typing brwn narrows the entries and the summary to brownouts, before Enter" {
   expect entries_after(["/brwn"])
     == ["0d 00:00:10.000 fault brownout 2", "0d 00:02:10.000 fault brownout 6"]
   expect screen_after(["/brwn", "\t"])[2..] == [
@@ -454,91 +455,54 @@ test "whatever is pressed, the rows and the totals agree" (
 // Each of these filters matches just the names that start with it.
 type Prefix = brown | batt | radio | tick | watch
 type Command = filter(Prefix) | replay(u8) | halve | double | back
-
-// What a ring of this size keeps: the most severe writes, and the newest among equals.
-fn positions_kept(writes: [fixtures.Event], slots: Size) -> List<Size> {
-  positions = List.filled_by(writes.size, at => Size(at))
-  positions.sorted_by(at => Int(writes[at].severity)).last_items(slots).sorted()
-}
-
-// The lines that a device with `slots` would show of its own ring: the entries, then the summary's
-// rows in the order of the table of events, then the totals. `restarts` has the positions of the
-// writes at which the dump's clock goes back.
-fn plain_lines(
-  writes: [fixtures.Event],
-  restarts: [Size],
-  slots: Size,
-  filter: Str,
-) -> (List<Text>, List<Text>, Text) {
-  kept = positions_kept(writes, slots).filter(at => writes[at].name.starts_with(filter))
-  entries = kept.map(at => {
-    fields = "0d 00:00:0{at % 3}.000 {writes[at].severity.name} {writes[at].name} {at + 1}"
-    boot = 1 + restarts.count(restart => restart <= at)
-    if restarts.is_empty() { fields } else { "{boot} {fields}" }
-  })
-
-  counts = fixtures.usual_events.filter(event => event.name.starts_with(filter)).map(event => {
-    written = writes.count(other => other == event)
-    retained = kept.count(at => writes[at] == event)
-    "{event.name} {event.severity.name} {written} {retained} {written - retained} 0"
-  })
-
-  written = writes.count(event => event.name.starts_with(filter))
-  (entries, counts, ": {written} written = {kept.size} retained + {written - kept.size} lost")
-}
-
 type Commands = List<Command> where it.size <= 6
 
-test "after any filters and replays, both pages show what a plain device would have kept" (
-  writes: UntimedWrites,
+// Does the command to the plain device, and returns the keys that do it in the viewer.
+fn obey(edit device: PlainDevice, command: Command) -> Text {
+  match command {
+    :filter(prefix) => {
+      erase = "\x7f".repeat(device.filter.size)
+      device.filter = prefix.name
+      "/{erase}{prefix.name}\r"
+    }
+    :replay(number) => {
+      device.slots = 1 + number % device_slots
+      "r{device.slots}\r"
+    }
+    :halve => {
+      device.slots = (device.slots + 1) / 2
+      "-"
+    }
+    :double => {
+      device.slots = min(device.slots * 2, device_slots)
+      "+"
+    }
+    :back => {
+      if device.filter.is_empty() { device.slots = device_slots }
+      device.filter = ""
+      escape
+    }
+  }
+}
+
+test "after any filters and replays, the entries and the summary are a plain device's" (
+  events: UntimedWrites,
   commands: Commands,
 ) {
-  device_slots = 5
-  dump = dump_after(device_slots, List.filled_by(writes.size, at => (1s * (at % 3), writes[at])))
-  dumped = positions_kept(writes, device_slots)
-  restarts = dumped.filter(
-    at => dumped.last_where(other => other < at) is some(before) and at % 3 < before % 3
-  )
-  var slots = device_slots, filter = ""
-  var app = App.new("pump.ring", dump), session = ui.Session.new((80, 14))
+  var device = PlainDevice { writes: List.filled_by(events.size, at => (at % 3, events[at])) }
+  var app = App.new("pump.ring", device.dump()), session = ui.Session.new((80, 14))
   for command in commands {
-    keys = match command {
-      :filter(prefix) => {
-        erase = "\x7f".repeat(filter.size)
-        filter = prefix.name
-        "/{erase}{filter}\r"
-      }
-      :replay(number) => {
-        slots = 1 + number % device_slots
-        "r{slots}\r"
-      }
-      :halve => {
-        slots = (slots + 1) / 2
-        "-"
-      }
-      :double => {
-        slots = min(slots * 2, device_slots)
-        "+"
-      }
-      :back => {
-        if filter.is_empty() { slots = device_slots }
-        filter = ""
-        escape
-      }
-    }
-
-    (entries, counts, totals) = plain_lines(writes, restarts, slots, filter)
-    session.send_keys(keys)
+    session.send_keys(obey(edit device, command))
     entries_page = lines_of(render(edit session, edit app))
-    expect entries_page.filter(line => line.contains("0d ")) == entries
-    expect entries_page.any(line => line.ends_with(totals))
+    expect entries_page.filter(line => line.contains("0d ")) == device.entry_rows()
+    expect entries_page.any(line => line.ends_with(": {device.totals()}"))
 
     session.send_keys("\t")
     summary_page = lines_of(render(edit session, edit app))
+    counts = device.summary_rows()
     expect counts.all(row => summary_page.any(line => "{line} ".starts_with("{row} ")))
-    expect summary_page.count(
-      line => fixtures.usual_events.any(event => line.starts_with(event.name))
-    ) == counts.size
+    expect summary_page.count(line => usual_events.any(event => line.starts_with(event.name)))
+      == counts.size
     session.send_keys("\t\t")
   }
 }
@@ -806,67 +770,27 @@ test "a severity that needs more slots than the device has is refused, and nothi
     == "That needs 7 slots, and the device has 6."
 }
 
-// What a plain device with `slots` would show of a severity. `dumped` has the dump's writes.
-fn plain_coverage(writes: TimedWrites, dumped: [Size], slots: Size, severity: Severity) -> Text {
-  events = writes.map(write => write.1)
-  kept = positions_kept(events, slots).filter(at => events[at].severity == severity)
-  written = events.count(event => event.severity == severity)
-  restarts = dumped.filter(
-    at => dumped.last_where(other => other < at) is some(before) and writes[at].0 < writes[before].0
-  )
-  from: Text = if kept.size == written {
-    "start"
-  } else if kept.first() is some(first) {
-    boot = if restarts.is_empty() { "" } else { "b{1 + restarts.count(at => at <= first)} " }
-    "{boot}0d 00:00:0{writes[first].0}.000"
-  } else {
-    "never"
-  }
-
-  // Try larger rings until one keeps every write that's this severe.
-  severe = List
-    .filled_by(events.size, at => Size(at))
-    .filter(at => Int(events[at].severity) >= Int(severity))
-  var needed = 1
-  while not severe.all(at => positions_kept(events, needed).has(at)) { needed += 1 }
-  "{severity.name} {written} {written - kept.size} {from} {needed}"
-}
-
 test "whatever was written, Coverage reads as a plain device's would" (
   writes: TimedWrites,
-  number: u8,
+  replay: u8,
 ) {
-  slots = 1 + number % 5
-  dump = dump_after(5, writes.map(((second, event)) => (1s * second, event)))
-  dumped = positions_kept(writes.map(write => write.1), 5)
-  expect coverage_after(["r{slots}\r", to_coverage], dump)
-    == Severity.all.reversed().map(severity => plain_coverage(writes, dumped, slots, severity))
+  device = PlainDevice.new(writes, replay)
+  expect coverage_after(["r{device.slots}\r", to_coverage], device.dump())
+    == Severity.all.reversed().map(severity => device.coverage_row(severity))
 }
 
 test "at every row, the line names each later loss, and nothing but what the rule gives" (
   writes: TimedWrites,
-  number: u8,
-  typed: u8,
+  replay: u8,
+  filter: u8,
 ) {
-  // A name matches one letter just if it has that letter.
-  (slots, filter) = (1 + number % 5, ["", "o", "t", "b", "r", "w"][typed % 6])
-  events = writes.map(write => write.1)
-  kept = positions_kept(events, slots)
-  matching =
-    List.filled_by(events.size, at => Size(at)).filter(at => events[at].name.contains(filter))
-  lost = matching.filter(at => not kept.has(at))
+  device = PlainDevice.new(writes, replay, filter)
+  for row, selected in device.rows() {
+    line = line_after([device.keys(), "{home}{down.repeat(row)}"], device.dump())
+    expect device.lost().all(at => at < selected or line.contains(device.severity(at).name))
 
-  dump = dump_after(5, writes.map(((second, event)) => (1s * second, event)))
-  for row, selected in matching.filter(at => kept.has(at)) {
-    line = line_after(["/{filter}\r", "r{slots}\r", "{home}{down.repeat(row)}"], dump)
-    expect lost.all(at => at < selected or line.contains(events[at].severity.name))
-
-    named = Severity.all.reversed().filter(
-      severity => lost.any(at => events[at].severity == severity)
-        and not kept.any(at => at <= selected and events[at].severity == severity)
-    )
-    names = named.map(severity => severity.name).join(", ")
-    expect line == if named.is_empty() { complete } else { "May be missing here: {names}." }
+    names = device.may_be_missing(selected).map(severity => severity.name).join(", ")
+    expect line == if names.is_empty() { complete } else { "May be missing here: {names}." }
   }
 }
 
@@ -1021,24 +945,12 @@ test "a save that failed can be tried again with just Enter" {
 
 test "after any filter and replay, a save has what a plain device would have kept" (
   writes: TimedWrites,
-  number: u8,
-  typed: u8,
+  replay: u8,
+  filter: u8,
 ) {
-  // A name matches one letter just if it has that letter.
-  (slots, filter) = (1 + number % 5, ["", "o", "t", "b", "r", "w"][typed % 6])
-  events = writes.map(write => write.1)
-  dumped = positions_kept(events, 5)
-  restarts = dumped.filter(
-    at => dumped.last_where(other => other < at) is some(before) and writes[at].0 < writes[before].0
-  )
-  kept = positions_kept(events, slots).filter(at => events[at].name.contains(filter))
-
-  dump = dump_after(5, writes.map(((second, event)) => (1s * second, event)))
-  _ = screen_after(["/{filter}\r", "r{slots}\r", "wa.csv\r"], dump)
-  expect saved_rows("a.csv") == kept.map(at => {
-    boot = 1 + restarts.count(restart => restart <= at)
-    "{boot},0d 00:00:0{writes[at].0}.000,{events[at].severity.name},{events[at].name},{at + 1}"
-  })
+  device = PlainDevice.new(writes, replay, filter)
+  _ = screen_after([device.keys(), "wa.csv\r"], device.dump())
+  expect saved_rows("a.csv") == device.saved_rows()
 }
 
 // The second name is cut in the middle of a character, and the last two are empty.
