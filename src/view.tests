@@ -1,4 +1,3 @@
-// A Session runs the view with no terminal.
 import gzip
 import io
 import system { FakeDisk }
@@ -12,47 +11,12 @@ import ./fixtures {
 import ./ring { Ring }
 import ./sample
 import ./screens/plain_device { PlainDevice, device_slots }
+import ./screens/session {
+  coverage_after, csv_heading, down, entries_after, entry_after, escape, frame_after, home, left,
+  lines_of, render, right, saved_rows, screen_after, selection_after, squeezed, to_coverage, up,
+}
 
 with Fs, Disk, FileInfo, FileControl = FakeDisk.new()
-
-const up = "\x1b[A"
-const down = "\x1b[B"
-const left = "\x1b[D"
-const right = "\x1b[C"
-const home = "\x1b[H"
-const escape = "\x1b"
-
-fn render(edit session: ui.Session, edit app: App) -> tui.Frame {
-  session.render((edit provider) => with ui.View = edit provider { show(edit app) })
-}
-
-// Draws a frame after each group of keys, and returns the last.
-fn frame_after(groups: [Str], dump: Dump) -> tui.Frame {
-  var app = App.new("pump.ring", dump), session = ui.Session.new((80, 17))
-  var frame = render(edit session, edit app)
-  for keys in groups {
-    session.send_keys(keys)
-    frame = render(edit session, edit app)
-  }
-
-  frame
-}
-
-fn squeezed(line: Str) -> Text { line.words().list().join(" ") }
-
-// Returns the lines that have words on them, with one space between words.
-fn lines_of(frame: tui.Frame) -> List<Text> {
-  lines = frame.text().lines().map(line => squeezed(line))
-  lines.filter(line => not line.is_empty() and not line.starts_with("─"))
-}
-
-fn screen_after(groups: [Str], dump: Dump = small_dump()) -> List<Text> {
-  lines_of(frame_after(groups, dump))
-}
-
-fn selection_after(groups: [Str], dump: Dump = small_dump()) -> Text {
-  squeezed(ui.highlighted_text(frame_after(groups, dump)))
-}
 
 test "the entries are listed in write order" {
   screen = screen_after([])
@@ -98,10 +62,6 @@ test "Tab opens the summary, which lists every event type with the most severe f
 test "the summary is exact after a counter wraps" {
   screen = screen_after(["\t"], dump_after(3, List.filled(65_537, (1s, fixtures.Event.tick))))
   expect screen.has("tick debug 65,537 3 65,534 1")
-}
-
-fn entries_after(groups: [Str]) -> List<Text> {
-  screen_after(groups).filter(line => line.starts_with("0d"))
 }
 
 test "typing brwn narrows the entries and the summary to brownouts, before Enter" {
@@ -325,12 +285,6 @@ test "entries keep their boots, even if the times that are shown go forward" {
   expect boots_after(["r6\r", "r2\r"]) == ["b1 3", "b2 6"]
 }
 
-// Returns the number of the entry that's selected.
-fn entry_after(groups: [Str], dump: Dump = three_boots()) -> Int {
-  row = selection_after(groups, dump)
-  row.words().last()?.to_int() else panic("no entry is selected")
-}
-
 test "t stays in the selected entry's boot" {
   expect entry_after([]) == 9
   expect entry_after(["t00:30\r"]) == 8
@@ -551,15 +505,6 @@ test "the summary makes room for a name as it's drawn, and not for its bytes" {
   screen = screen_after(["\t", "-"], dump)
   expect screen[2] == "Event {heading} More lost"
   expect screen.any(line => line.starts_with("{squeezed(name)} "))
-}
-
-const to_coverage = "\t\t"
-
-// Returns the four rows of Coverage, which the keys have to leave open.
-fn coverage_after(groups: [Str], dump: Dump = ten_writes()) -> List<Text> {
-  screen = screen_after(groups, dump)
-  top = screen.find("Severity Written Lost Complete from Slots needed") else panic("{screen}")
-  screen[top + 1..top + 5]
 }
 
 test "Tab twice opens Coverage, which has a row for each severity" {
@@ -792,16 +737,6 @@ test "at every row, the line names each later loss, and nothing but what the rul
     names = device.may_be_missing(selected).map(severity => severity.name).join(", ")
     expect line == if names.is_empty() { complete } else { "May be missing here: {names}." }
   }
-}
-
-const csv_heading = "boot,time,severity,event,value"
-
-// Returns the lines of a saved file that come after its heading.
-fn saved_rows(name: Str) -> List<Text> {
-  text = io.read_text("./{name}")
-  rows = text.strip_prefix("{csv_heading}\n") else panic("it has no heading: {text}")
-  expect text.ends_with("\n")
-  rows.split('\n').map(row => "{row}")[..rows.count("\n")]
 }
 
 test "w opens its prompt on the entries' page, and Esc cancels it" {
