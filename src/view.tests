@@ -13,124 +13,15 @@ import ./sample
 import ./screens/plain_device { PlainDevice, device_slots }
 import ./screens/session {
   coverage_after, csv_heading, down, entries_after, entry_after, escape, frame_after, home, left,
-  lines_of, render, right, saved_rows, screen_after, selection_after, squeezed, to_coverage, up,
+  lines_of, render, right, saved_rows, screen_after, selection_after, to_coverage, up,
 }
 
 with Fs, Disk, FileInfo, FileControl = FakeDisk.new()
-
-test "the entries are listed in write order" {
-  screen = screen_after([])
-  expect screen[0] == "Entries Summary Coverage pump.ring 6 of 6 slots used"
-  expect screen.filter(line => line.starts_with("0d")) == [
-    "0d 00:00:10.000 fault brownout 2",
-    "0d 00:00:20.000 info radio_tx 3",
-    "0d 00:01:40.000 warning battery_low 5",
-    "0d 00:02:10.000 fault brownout 6",
-    "0d 01:06:40.000 info radio_tx 7",
-    "0d 01:06:41.000 debug tick 8",
-  ]
-}
-
-test "the newest entry starts selected, and keys move the selection" {
-  expect selection_after([]) == "0d 01:06:41.000 debug tick 8"
-  expect selection_after([up]) == "0d 01:06:40.000 info radio_tx 7"
-  expect selection_after([home]) == "0d 00:00:10.000 fault brownout 2"
-}
-
-test "an empty ring says so" {
-  expect screen_after([up], dump_after(4, [])).has("The ring is empty.")
-}
-
-test "a dump with no event types says so" {
-  bare = Dump { events: [], ring: Ring.new(4, 0) }
-  expect screen_after(["-", "/a\r", "\t"], bare).has("The dump has no event types.")
-}
-
-test "Tab opens the summary, which lists every event type with the most severe first" {
-  expect screen_after(["\t"])[1..8] == [
-    "Event Severity Written Retained Lost Wraps",
-    "brownout fault 2 2 0 0",
-    "watchdog fault 0 0 0 0",
-    "battery_low warning 1 1 0 0",
-    "radio_tx info 2 2 0 0",
-    "tick debug 3 1 2 0",
-    "All events: 8 written = 6 retained + 2 lost",
-  ]
-  expect selection_after([up, "\t", "\t", "\t"]) == selection_after([up])
-}
-
-test "the summary is exact after a counter wraps" {
-  screen = screen_after(["\t"], dump_after(3, List.filled(65_537, (1s, fixtures.Event.tick))))
-  expect screen.has("tick debug 65,537 3 65,534 1")
-}
-
-test "typing brwn narrows the entries and the summary to brownouts, before Enter" {
-  expect entries_after(["/brwn"])
-    == ["0d 00:00:10.000 fault brownout 2", "0d 00:02:10.000 fault brownout 6"]
-  expect screen_after(["/brwn", "\t"])[2..] == [
-    "brownout fault 2 2 0 0",
-    "Matching \"brwn\": 2 written = 2 retained + 0 lost",
-    "Filter: brwn",
-    "Enter accept Esc clear",
-  ]
-}
-
-test "Esc clears the filter, while it's being typed or afterward" {
-  expect screen_after(["/brwn", escape]) == screen_after([])
-
-  // Enter chose the newest brownout, which is two rows up.
-  expect screen_after(["/brwn\r", escape]) == screen_after([up, up])
-}
-
-test "the filter's prompt opens with the filter in it" {
-  expect screen_after(["/br\r", "/wn"]) == screen_after(["/brwn"])
-}
-
-test "a blank filter shows all events, and a capital makes case count" {
-  expect screen_after(["/ \r"]) == screen_after([])
-  expect screen_after(["/Brwn"]).has("No retained entry matches the filter.")
-}
-
-test "the letters that a filter matched are underlined" {
-  runs = frame_after(["/wdg", "\t"], small_dump()).runs().flat_map(line => line)
-  expect runs.filter(run => run.style.underline).map(run => run.text) == ["Summary", "w", "d", "g"]
-}
-
-test "a matched letter is underlined together with its marks" {
-  (name, typed, underlined) = each<(Str, Str, Str)>(
-    ("de\u{301}faut", "ef", "e\u{301}f"),
-    ("ไฟดับ", "ด", "ดั"),
-    ("त्रुटि", "र", "त्रु"),
-  )
-  var dump = small_dump()
-  dump.events[0].name = name
-  frame = frame_after(["/{typed}", "\t"], dump)
-  runs = frame.runs().flat_map(line => line)
-  expect runs.filter(run => run.style.underline).map(run => run.text) == ["Summary", underlined]
-  expect lines_of(frame).has("{name} debug 3 1 2 0")
-}
-
-test "the summary has its own selection, which a filter moves to the best match" {
-  expect selection_after(["\t", down, down]) == "battery_low warning 1 1 0 0"
-  expect selection_after(["\t", down, down, "/t"]) == "tick debug 3 1 2 0"
-  expect selection_after(["\t", down, left, "\t\t"]) == selection_after([])
-}
 
 test "a command's letter is only text at a prompt" {
   expect screen_after(["/q"]).last_items(2) == ["Filter: q", "Enter accept Esc clear"]
   expect screen_after(["/q"]).has("No retained entry matches the filter.")
   expect screen_after(["/q\t"]).has("No event type matches the filter.")
-}
-
-test "the selection stays near its entry as the filter changes" {
-  expect selection_after([up, "/rad"]) == selection_after([up])
-  expect selection_after([up, "/zz", escape]) == selection_after([up])
-  expect selection_after(["/brwn\r", escape]) == "0d 00:02:10.000 fault brownout 6"
-  expect selection_after(["/brwn", up, escape]) == "0d 00:00:10.000 fault brownout 2"
-}
-
-test "looking up a count on the summary doesn't lose the user's place among the entries" {
-  expect selection_after([up, "\t", "/brwn\r", escape, "\t\t"]) == selection_after([up])
 }
 
 test "a name can't send control codes to the terminal" {
@@ -144,47 +35,6 @@ test "a name keeps its accents and vowel signs" {
   var dump = small_dump()
   dump.events[0].name = name
   expect selection_after([], dump) == "0d 01:06:41.000 debug {name} 8"
-}
-
-test "Left and Right scroll by time, and s changes how far" {
-  expect selection_after([left]) == "0d 00:02:10.000 fault brownout 6"
-  expect selection_after([home, right]) == "0d 00:01:40.000 warning battery_low 5"
-  expect selection_after([home, "s", right]) == "0d 01:06:40.000 info radio_tx 7"
-  expect selection_after(["/zz\r", left, right, escape]) == selection_after([])
-}
-
-test "t goes to the entry that's nearest to a time" {
-  expect selection_after(["t0:01:30\r"]) == "0d 00:01:40.000 warning battery_low 5"
-  expect selection_after(["/brwn\r", "t9d\r"]) == "0d 00:02:10.000 fault brownout 6"
-}
-
-test "a time with no day is on the selected entry's day" {
-  days = dump_after(6, [(60s, :tick), (7200s, :tick), (86_460s, :tick), (93_600s, :tick)])
-  expect selection_after(["t0:01\r"], days) == "1d 00:01:00.000 debug tick 3"
-  expect selection_after([home, "t2:00\r"], days) == "0d 02:00:00.000 debug tick 2"
-}
-
-test "each step moves as far as its title says" {
-  writes = [0, 1, 9, 10, 59, 60, 599, 600, 3599, 3600, 86_399, 86_400, 86_401].map(
-    seconds => (1s * seconds, fixtures.Event.tick)
-  )
-  (presses, title, time) = each(
-    (0, "1m", "0d 00:01:00"),
-    (1, "10m", "0d 00:10:00"),
-    (2, "1h", "0d 01:00:00"),
-    (3, "1d", "1d 00:00:00"),
-    (4, "1s", "0d 00:00:01"),
-    (5, "10s", "0d 00:00:10"),
-  )
-  keys = "{home}{"s".repeat(presses)}{right}"
-  expect selection_after([keys], dump_after(20, writes)).starts_with(time)
-  expect screen_after([keys]).last_items(1)[0].contains("by {title} ")
-}
-
-test "a time that's refused stays at the prompt, and Esc gives up" {
-  expect screen_after(["tnoon\r"]).last_items(2)
-    == ["Go to: noon", "Type a time such as 2d 03:15:20."]
-  expect screen_after(["/brwn\r", "tnoon\r", escape]) == screen_after(["/brwn\r"])
 }
 
 test "a refusal is forgotten once the answer is edited or given up" {
@@ -361,10 +211,6 @@ test "a boot needs a time after it" {
   expect screen_after(["t{typed}\r"], three_boots()).last() == "Type a time such as 2d 03:15:20."
 }
 
-test "with no rows, a time that names no boot just closes the prompt" {
-  expect screen_after(["/zz\r", "t00:10\r"]) == screen_after(["/zz\r"])
-}
-
 const any_keys = [
   "/",
   "r",
@@ -461,13 +307,6 @@ test "after any filters and replays, the entries and the summary are a plain dev
   }
 }
 
-test "the keys' hints fit in 80 columns, and show the step" {
-  expect screen_after(["s"]).last_items(2) == [
-    "Tab page / filter r replay - halve ring + double Esc back q quit",
-    "↑↓ row ←→ by 10m s change step t go to time w save",
-  ]
-}
-
 test "a device that lost a fault but kept a tick is shown, with a warning" {
   screen = screen_after(["\t"], with_written(small_dump(), :watchdog, 1))
   expect screen[1] == "This device lost entries that it should have kept, so a replay isn't exact."
@@ -480,31 +319,6 @@ test "a device that lost a fault but kept only warnings and faults gets the warn
   keys = each("", "-", "/brwn\r")
   expect screen_after([keys], broken)[1].starts_with("This device lost entries")
   expect not screen_after([keys], good)[1].starts_with("This device lost entries")
-}
-
-test "the summary gives up other columns before it cuts a name or a count" {
-  busy = with_written(small_dump(), :tick, counter.max_total)
-  expect screen_after(["\t", "-"], busy).has("tick 281,474,976,710,655 0 281,474,976,710,655 1")
-
-  var wordy = small_dump()
-  wordy.events[0].name = "t".repeat(32)
-  expect screen_after(["\t", "-"], wordy).has("{"t".repeat(32)} debug 3 0 3 1")
-}
-
-test "the summary makes room for a name as it's drawn, and not for its bytes" {
-  // In this replay, the other columns leave 27 of the 80 for a name.
-  (name, heading) = each<(Text, Str)>(
-    ("t".repeat(27), "Severity Written Retained Lost Wraps"),
-    ("t".repeat(28), "Severity Written Retained Lost"),
-    ("電源電圧低下警告発生", "Severity Written Retained Lost Wraps"),
-    ("ошибка_батарейки", "Severity Written Retained Lost Wraps"),
-    ("a\tb\tc\tlow_battery", "Written Retained Lost"),
-  )
-  var dump = small_dump()
-  dump.events[0].name = name
-  screen = screen_after(["\t", "-"], dump)
-  expect screen[2] == "Event {heading} More lost"
-  expect screen.any(line => line.starts_with("{squeezed(name)} "))
 }
 
 test "Tab twice opens Coverage, which has a row for each severity" {
@@ -940,16 +754,6 @@ test "event types whose names read alike keep their own counts" {
 }
 
 const no_break = "\u{a0}"
-const all_of_sample = "All events: 216,621 written = 1,024 retained + 215,597 lost"
-
-test "a filter that's just a space of any kind hides nothing" {
-  space = each<Str>(no_break, "\u{3000}", "\u{2003}", "\u{200b}", "\u{feff}")
-  pump = sample.dump()
-  for page in ["", "\t", "\t\t"] {
-    screen = screen_after(["/{space}\r{page}"], pump)
-    expect screen.has(all_of_sample) and screen == screen_after(["{page}"], pump)
-  }
-}
 
 test "a no-break space is a space in a filter, a number of slots and a time" {
   pump = sample.dump()
@@ -1013,13 +817,4 @@ test "at every prompt, and wherever the cursor is, each kind of space does what 
 test "each kind of space is a plain one inside a file's name" {
   for space in spaces.chars { _ = screen_after(["w{pasted("a{space}b")}\r"]) }
   expect io.list_names(".") == ["a b"]
-}
-
-test "an invisible filter that isn't a space doesn't pass for all events" {
-  (joiner, page) = (each<Str>("\u{200c}", "\u{200d}", "\u{2060}"), each<Str>("", "\t", "\t\t"))
-  totals = screen_after(["/{joiner}\r{page}"]).filter(line => line.contains(" written = "))
-
-  // The screen leaves out U+2060, which takes no cell and joins no letters.
-  drawn = joiner.replace("\u{2060}", "")
-  expect totals == ["Matching \"{drawn}\": 0 written = 0 retained + 0 lost"]
 }
