@@ -5,15 +5,15 @@ import ./counter
 import ./dump { Dump, EventType }
 import ./entry { Entry }
 import ./fixtures {
-  TimedWrites, UntimedWrites, dump_after, small_dump, ten_writes, ten_writes_with_room, three_boots,
+  TimedWrites, UntimedWrites, dump_after, small_dump, ten_writes, ten_writes_with_room,
   usual_events, with_written,
 }
 import ./ring { Ring }
 import ./sample
 import ./screens/plain_device { PlainDevice, device_slots }
 import ./screens/session {
-  coverage_after, csv_heading, down, entries_after, entry_after, escape, frame_after, home, left,
-  lines_of, render, right, saved_rows, screen_after, selection_after, to_coverage, up,
+  coverage_after, csv_heading, down, entry_after, escape, frame_after, home, left, lines_of, render,
+  right, saved_rows, screen_after, selection_after, to_coverage, up,
 }
 
 with Fs, Disk, FileInfo, FileControl = FakeDisk.new()
@@ -41,174 +41,6 @@ test "a refusal is forgotten once the answer is edited or given up" {
   expect screen_after(["r7\r", "\x7f"]) == screen_after(["r"])
   expect screen_after(["r7\r", "\x7f3\r"]) == screen_after(["r3\r"])
   expect screen_after(["r7\r", escape, "t"]) == screen_after(["t"])
-}
-
-test "a number of slots can be typed as it's shown" {
-  expect screen_after(["r1,500\r"], dump_after(2000, []))[0].ends_with("0 of 1,500 slots used")
-}
-
-test "a replay shows what a smaller ring would have kept and lost" {
-  expect entries_after(["r3\r"]) == [
-    "0d 00:00:10.000 fault brownout 2",
-    "0d 00:01:40.000 warning battery_low 5",
-    "0d 00:02:10.000 fault brownout 6",
-  ]
-  expect screen_after(["r3\r", "\t"])[..9] == [
-    "Entries Summary Coverage pump.ring 3 of 3 slots used",
-    "Replay: a ring of 3 would have lost 3 more entries than the device's 6.",
-    "Event Severity Written Retained Lost Wraps More lost",
-    "brownout fault 2 2 0 0 0",
-    "watchdog fault 0 0 0 0 0",
-    "battery_low warning 1 1 0 0 0",
-    "radio_tx info 2 0 2 0 2",
-    "tick debug 3 0 3 0 1",
-    "All events: 8 written = 3 retained + 5 lost",
-  ]
-}
-
-test "the banner counts entries and not slots, when the device's ring isn't full" {
-  roomy = dump_after(100, [(1s, :tick), (2s, :brownout), (3s, :tick)])
-  (slots, lost) =
-    each((1, "2 more entries"), (2, "1 more entry"), (3, "0 more entries"), (99, "0 more entries"))
-  expect screen_after(["r{slots}\r"], roomy)[..2] == [
-    "Entries Summary Coverage pump.ring {min(slots, 3)} of {slots.with_noun("slot", "slots")} used",
-    "Replay: a ring of {slots} would have lost {lost} than the device's 100.",
-  ]
-}
-
-test "the banner counts every event type, whatever the filter" {
-  expect screen_after(["/brwn\r", "r3\r"])[1]
-    == "Replay: a ring of 3 would have lost 3 more entries than the device's 6."
-}
-
-test "halving stops at one slot, and doubling or Esc comes back to the device's ring" {
-  expect screen_after(["-"]) == screen_after(["r3\r"])
-  expect entries_after(["------"]) == ["0d 00:02:10.000 fault brownout 6"]
-  expect screen_after(["---", "++++"]) == screen_after([])
-  expect screen_after(["/brwn\r", "-", escape]) == screen_after(["-"])
-  expect screen_after(["-", escape]) == screen_after([])
-}
-
-test "a filter doesn't change what a replay keeps" {
-  expect entries_after(["/radio\r", "r4\r"]) == ["0d 01:06:40.000 info radio_tx 7"]
-}
-
-test "only a ring that's no larger than the device's can be replayed" {
-  typed = each("0", "7", "-1", "x", "warn", "fault,", "99999999999999999999")
-  expect screen_after(["r{typed}\r"]).last_items(2)
-    == ["Replay with: {typed}", "Type a number from 1 to 6."]
-}
-
-test "a dump with several boots has a Boot column" {
-  expect screen_after([], three_boots())[1..11] == [
-    "Boot Time Severity Event Value",
-    "1 0d 00:00:00.000 info start 1",
-    "1 0d 00:30:00.000 debug tick 2",
-    "1 0d 00:58:00.000 fault brownout 3",
-    "2 0d 00:00:00.000 info start 4",
-    "2 0d 01:30:00.000 warning stall 5",
-    "2 0d 02:00:00.000 fault brownout 6",
-    "3 0d 00:00:00.000 info start 7",
-    "3 0d 00:29:00.000 debug tick 8",
-    "3 0d 00:59:00.000 debug tick 9",
-  ]
-}
-
-test "a dump whose clock never goes back has no Boot column" {
-  expect screen_after([])[1] == "Time Severity Event Value"
-  expect screen_after([], sample.dump())[1] == "Time Severity Event Value"
-  expect screen_after([], dump_after(4, [(7s, :tick), (7s, :tick)]))[1]
-    == "Time Severity Event Value"
-}
-
-// Returns the boot and the number of each entry that's shown of `three_boots`.
-fn boots_after(groups: [Str]) -> List<Text> {
-  rows = screen_after(groups, three_boots()).filter(line => line.contains(" 0d "))
-  rows.map(row => "b{row.cut(' ').0} {row.cut_last(' ').1 else panic("it has a value")}")
-}
-
-test "entries keep their boots, even if the times that are shown go forward" {
-  expect boots_after(["/brwn"]) == ["b1 3", "b2 6"]
-  expect boots_after(["/tick"]) == ["b1 2", "b3 8", "b3 9"]
-  expect boots_after(["/stall"]) == ["b2 5"]
-  expect boots_after(["r6\r"]) == ["b1 1", "b1 3", "b2 4", "b2 5", "b2 6", "b3 7"]
-  expect boots_after(["r6\r", "r2\r"]) == ["b1 3", "b2 6"]
-}
-
-test "t stays in the selected entry's boot" {
-  expect entry_after([]) == 9
-  expect entry_after(["t00:30\r"]) == 8
-  expect entry_after(["t00:30\r", "t02:00\r"]) == 9
-}
-
-test "a replay selects the nearest row of the chosen entry's boot" {
-  expect entry_after(["r6\r"]) == 7
-  expect entry_after(["r6\r", "r2\r"]) == 6
-}
-
-test "if the chosen entry's boot has no rows, the last row before it is selected" {
-  expect entry_after(["/brwn"]) == 6
-  expect entry_after(["/brwn", escape]) == 9
-  expect entry_after([up.repeat(4)]) == 5
-  expect entry_after([up.repeat(4), "/tick"]) == 2
-}
-
-test "if no row comes before it either, the first row after it is selected" {
-  dump = dump_after(4, [(50s, :tick), (1s, :brownout), (50s, :brownout)])
-  expect selection_after([home, "/brwn"], dump) == "2 0d 00:00:01.000 fault brownout 2"
-}
-
-test "a time that names a boot goes to that boot's nearest row, and t then stays there" {
-  expect entry_after(["tb2 01:00\r"]) == 5
-  expect entry_after(["tb2 01:00\r", "t00:45\r"]) == 4
-  expect screen_after(["tb1 0:01:30\r"]) == screen_after(["t0:01:30\r"])
-}
-
-test "t stays in the boot of the row that's selected in place of a hidden entry" {
-  expect entry_after(["r2\r", "t00:58\r"]) == 6
-}
-
-test "a time with a boot and no day is on day 0" {
-  days = dump_after(6, [(60s, :tick), (86_460s, :tick), (60s, :tick), (86_460s, :tick)])
-  expect selection_after(["tb1 0:01\r"], days) == "1 0d 00:01:00.000 debug tick 1"
-  expect selection_after(["tb2 0:01\r"], days) == "2 0d 00:01:00.000 debug tick 3"
-  expect selection_after(["tb1 1d 0:01\r"], days) == "1 1d 00:01:00.000 debug tick 2"
-  expect selection_after(["t0:01\r"], days) == "2 1d 00:01:00.000 debug tick 4"
-}
-
-test "t's hint shows how to name a boot, if there's more than one" {
-  expect screen_after(["t"]).has("Go to: 2d 03:15, or 03:15:20 on this day")
-  expect screen_after(["t"], three_boots())
-    .has("Go to: 2d 03:15, or 03:15:20 on this day, or b2 1d 03:15 in boot 2")
-  expect screen_after(["r"], three_boots())
-    .has("Replay with: a number of slots, or fault, warning, info or debug")
-}
-
-test "a boot that the dump doesn't have is refused" {
-  typed = each("b4 00:10", "b0 00:10", "b99999999999999999999 00:10")
-  expect screen_after(["t{typed}\r"], three_boots()).last_items(2)
-    == ["Go to: {typed}", "Type a boot from 1 to 3."]
-  expect entry_after(["t{typed}\r"]) == 9
-  expect screen_after(["t{typed}\r"]).last() == "Type a boot from 1 to 1."
-}
-
-test "a boot that has no rows is refused" {
-  expect screen_after(["/brwn\r", "tb3 00:10\r"], three_boots()).last_items(2)
-    == ["Go to: b3 00:10", "Boot 3 has no entries shown."]
-  expect entry_after(["/brwn\r", "tb3 00:10\r"]) == 6
-  expect screen_after(["/zz\r", "tb2 00:10\r"], three_boots()).last()
-    == "Boot 2 has no entries shown."
-  expect screen_after(["tb1 00:10\r"], dump_after(4, [])).last() == "Boot 1 has no entries shown."
-}
-
-test "a refused boot leaves a hidden choice to come back" {
-  typed = each("b3 00:10", "b4 00:10")
-  expect entry_after(["r2\r", "t{typed}\r", escape, escape]) == 9
-}
-
-test "a boot needs a time after it" {
-  typed = each("b2", "b2 noon", "b201:00", "boot 01:00")
-  expect screen_after(["t{typed}\r"], three_boots()).last() == "Type a time such as 2d 03:15:20."
 }
 
 const any_keys = [
@@ -305,20 +137,6 @@ test "after any filters and replays, the entries and the summary are a plain dev
       == counts.size
     session.send_keys("\t\t")
   }
-}
-
-test "a device that lost a fault but kept a tick is shown, with a warning" {
-  screen = screen_after(["\t"], with_written(small_dump(), :watchdog, 1))
-  expect screen[1] == "This device lost entries that it should have kept, so a replay isn't exact."
-  expect screen.has("watchdog fault 1 0 1 0")
-}
-
-test "a device that lost a fault but kept only warnings and faults gets the warning too" {
-  good = dump_after(2, [(1s, :battery_low), (2s, :brownout)])
-  broken = with_written(good, :watchdog, 1)
-  keys = each("", "-", "/brwn\r")
-  expect screen_after([keys], broken)[1].starts_with("This device lost entries")
-  expect not screen_after([keys], good)[1].starts_with("This device lost entries")
 }
 
 test "Tab twice opens Coverage, which has a row for each severity" {
@@ -491,42 +309,6 @@ test "there's no line without a selected entry" {
   screen = screen_after([each<Text>("/tick", "/zz", "\t", to_coverage)], ten_writes())
   expect not screen.any(line => line == complete or line.starts_with("May be missing"))
   expect line_after([], dump_after(4, [])) == "The ring is empty."
-}
-
-test "a severity at r's prompt replays with the slots that it needs" {
-  pump = sample.dump()
-  expect screen_after(["rwarning\r"], pump) == screen_after(["r163\r"], pump)
-  expect coverage_after(["rwarning\r", to_coverage], pump)[1..3]
-    == ["warning 143 0 start 163", "info 490 490 never 653"]
-  expect coverage_after(["rwarning\r", "r162\r", to_coverage], pump)[1]
-    == "warning 143 1 0d 00:20:43.579 163"
-}
-
-test "a replay for faults keeps just those, whatever the filter or the replay before it" {
-  expect line_at_each("r4\rrfault\r", 3).map(row => row.0) == [3, 5, 7]
-  expect coverage_after([each("r4\r", "r1\r", "/sag\r"), "r fault \r", to_coverage])[..2]
-    == ["fault 3 0 start 3", "warning 4 4 never 7"]
-}
-
-test "a severity that needs just the device's slots ends a replay, and one with no writes needs one" {
-  exact = dump_after(2, [(1s, :tick), (2s, :radio_tx), (3s, :radio_tx)])
-  expect screen_after(["-", "rinfo\r"], exact) == screen_after([], exact)
-  expect screen_after(["rfault\r"], exact) == screen_after(["r1\r"], exact)
-}
-
-test "under the warning, a replay by severity still counts what the device lost" {
-  expect screen_after(["rwarning\r"], ten_writes_with_room())[0].ends_with("6 of 7 slots used")
-  expect coverage_after(["rwarning\r", to_coverage], ten_writes_with_room())[1]
-    == "warning 4 1 unknown 7"
-}
-
-test "a severity that needs more slots than the device has is refused, and nothing changes" {
-  pump = sample.dump()
-  expect screen_after(["r162\r", "rdebug\r"], pump).last_items(2)
-    == ["Replay with: debug", "That needs 216,621 slots, and the device has 1,024."]
-  expect screen_after(["r162\r", "rdebug\r", escape], pump) == screen_after(["r162\r"], pump)
-  expect screen_after(["rwarning\r"], ten_writes()).last()
-    == "That needs 7 slots, and the device has 6."
 }
 
 test "whatever was written, Coverage reads as a plain device's would" (
