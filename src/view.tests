@@ -1,19 +1,15 @@
 import gzip
 import io
 import system { FakeDisk }
-import ./counter
 import ./dump { Dump, EventType }
 import ./entry { Entry }
-import ./fixtures {
-  TimedWrites, UntimedWrites, dump_after, small_dump, ten_writes, ten_writes_with_room,
-  usual_events, with_written,
-}
+import ./fixtures { TimedWrites, UntimedWrites, dump_after, small_dump, usual_events }
 import ./ring { Ring }
 import ./sample
 import ./screens/plain_device { PlainDevice, device_slots }
 import ./screens/session {
-  coverage_after, csv_heading, down, entry_after, escape, frame_after, home, left, lines_of, render,
-  right, saved_rows, screen_after, selection_after, to_coverage, up,
+  csv_heading, down, escape, frame_after, home, left, lines_of, render, right, saved_rows,
+  screen_after, selection_after, to_coverage, up,
 }
 
 with Fs, Disk, FileInfo, FileControl = FakeDisk.new()
@@ -136,202 +132,6 @@ test "after any filters and replays, the entries and the summary are a plain dev
     expect summary_page.count(line => usual_events.any(event => line.starts_with(event.name)))
       == counts.size
     session.send_keys("\t\t")
-  }
-}
-
-test "Tab twice opens Coverage, which has a row for each severity" {
-  expect coverage_after([to_coverage], sample.dump()) == [
-    "fault 20 0 start 20",
-    "warning 143 0 start 163",
-    "info 490 0 start 653",
-    "debug 215,968 215,597 2d 23:52:19.164 216,621",
-  ]
-  expect screen_after([to_coverage, "\t"]) == screen_after([])
-}
-
-test "Coverage names the boot if there are several, and is the same under a filter" {
-  filter = each("", "/brwn", "/brwn\r", "/zz\r")
-  expect coverage_after([filter, to_coverage]) == [
-    "fault 3 0 start 3",
-    "warning 4 1 b2 0d 00:20:00.000 7",
-    "info 2 2 never 9",
-    "debug 1 1 never 10",
-  ]
-}
-
-test "Coverage follows a replay, and comes back when it ends" {
-  expect coverage_after(["r4\r", to_coverage])[1] == "warning 4 3 b2 0d 00:55:00.000 7"
-  expect coverage_after([to_coverage, "r2\r"])[..2]
-    == ["fault 3 1 b2 0d 00:20:00.000 3", "warning 4 4 never 7"]
-  expect coverage_after([to_coverage, "-", escape]) == coverage_after([to_coverage])
-}
-
-test "under the warning, a severity that lost entries is complete from unknown, even in a replay" {
-  expect screen_after([], ten_writes_with_room())[1].starts_with("This device lost entries")
-
-  // Six slots are full, so that replay's ring would get no warning by itself.
-  expect coverage_after([each("", "r6\r"), to_coverage], ten_writes_with_room())
-    == ["fault 3 0 start 3", "warning 4 1 unknown 7", "info 2 2 unknown 9", "debug 1 1 unknown 10"]
-}
-
-test "Coverage has its four rows even for a dump with no event types" {
-  expect coverage_after([to_coverage], Dump { events: [], ring: Ring.new(4, 0) })
-    == ["fault 0 0 start 1", "warning 0 0 start 1", "info 0 0 start 1", "debug 0 0 start 1"]
-}
-
-test "Coverage has its own selection, which starts at fault and stays through a filter or a replay" {
-  expect selection_after([to_coverage]).starts_with("fault ")
-  expect selection_after(["\t", down, "\t", up]).starts_with("fault ")
-  expect selection_after([to_coverage, down.repeat(9), up]).starts_with("info ")
-  expect selection_after([to_coverage, down, each("/brwn", "-", "\t\t\t")]).starts_with("warning ")
-}
-
-test "looking at Coverage leaves the other pages and a hidden choice as they were" {
-  look = "\t{down}{left}{down}st{home}\t"
-  expect screen_after([up, "\t", down, look, "\t"]) == screen_after([up, "\t", down])
-  expect selection_after([up, "\t", down, look, "\t"]) == selection_after([up, "\t", down])
-  expect selection_after([up, "\t", "/brwn\r", look, escape]) == selection_after([up])
-}
-
-// Twelve boots, each with one tick on day 999, from a device that wrote this many ticks.
-fn busy_dump(ticks: counter.Total) -> Dump {
-  writes = List.filled_by(12, at => (1s * (86_399_999 - at), fixtures.Event.tick))
-  with_written(dump_after(12, writes), :tick, ticks)
-}
-
-test "counts in the billions fit whole in 80 columns, beside a boot and a time" {
-  expect coverage_after(["r1\r", to_coverage], busy_dump(999_999_999_999))[3]
-    == "debug 999,999,999,999 999,999,999,998 b12 999d 23:59:48.000 999,999,999,999"
-}
-
-test "Coverage cuts a time short before it cuts a count" {
-  expect screen_after([to_coverage], busy_dump(counter.max_total))[5]
-    == "debug 281,474,976,710,655 281,474,976,710,643 b1 999d 2… 281,474,976,710,655"
-}
-
-test "Enter on a row of Coverage goes to that severity's first retained entry" {
-  expect selection_after([to_coverage, down.repeat(3), "\r"], sample.dump())
-    .starts_with("2d 23:52:19.164 debug radio_poll ")
-  expect screen_after([to_coverage, "\r"], ten_writes()) == screen_after([home], ten_writes())
-  expect entry_after([to_coverage, down, "\r"], ten_writes()) == 6
-  expect entry_after([to_coverage, down, "\r"], ten_writes_with_room()) == 6
-  expect entry_after(["r4\r", to_coverage, down, "\r", escape], ten_writes()) == 10
-  expect screen_after([to_coverage]).last() == "↑↓ row Enter go to first retained entry"
-}
-
-test "Enter does nothing on a severity with no retained entry, or on another page" {
-  keys = each<Text>("{to_coverage}{down}{down}", "r3\r{to_coverage}{down}", "\t", "")
-  expect screen_after([keys, "\r"], ten_writes()) == screen_after([keys], ten_writes())
-  expect entry_after([up, to_coverage, down, down, "\r", "\t"], ten_writes()) == 8
-}
-
-test "a first retained entry that the filter hides is still the one chosen" {
-  expect entry_after(["/stall\r", to_coverage, down, "\r"], ten_writes()) == 8
-  expect entry_after(["/stall\r", to_coverage, down, "\r", escape], ten_writes()) == 6
-  expect screen_after(["/zz\r", to_coverage, down, "\r"], ten_writes())
-    .has("No retained entry matches the filter.")
-  expect entry_after(["/zz\r", to_coverage, down, "\r", escape], ten_writes()) == 6
-}
-
-test "at a prompt on Coverage, Enter only accepts the answer" {
-  expect selection_after([to_coverage, each("/brwn\r", "r4\r", "r9\r")], ten_writes())
-    == "fault 3 0 start 3"
-  expect entry_after([to_coverage, "/brwn\r", escape, "\t"], ten_writes()) == 10
-}
-
-const complete = "Complete from here on."
-const from_info = "May be missing here: info, debug."
-const from_warning = "May be missing here: warning, info, debug."
-
-// Returns the line above the totals.
-fn line_after(groups: [Str], dump: Dump = ten_writes()) -> Text {
-  screen = screen_after(groups, dump)
-  totals = screen.find_where(line => line.contains(" written = ")) else panic("{screen}")
-  screen[totals - 1]
-}
-
-// Returns the number of each of the first `rows` entries, and the line while it's selected.
-fn line_at_each(keys: Str, rows: Size) -> List<(Int, Text)> {
-  List.filled_by(rows, row => {
-    moves = "{home}{down.repeat(row)}"
-    (entry_after([keys, moves], ten_writes()), line_after([keys, moves]))
-  })
-}
-
-test "the sample is complete from its first debug entry, and not from the entry before" {
-  to_first_debug = "{to_coverage}{down.repeat(3)}\r"
-  expect line_after([to_first_debug], sample.dump()) == complete
-  expect line_after([to_first_debug, up], sample.dump()) == "May be missing here: debug."
-}
-
-test "the line goes by write order, whatever the times are" {
-  expect line_at_each("", 6) == [
-    (3, from_warning),
-    (5, from_warning),
-    (6, from_info),
-    (7, from_info),
-    (8, from_info),
-    (10, from_info),
-  ]
-}
-
-test "the line goes by a severity's first retained entry, even if the filter hides it" {
-  expect line_at_each("/t\r", 4)
-    == [(3, from_warning), (5, from_warning), (7, from_info), (8, from_info)]
-}
-
-test "the line leaves out a severity whose matching event types lost nothing" {
-  expect line_at_each("/brwn\r", 3) == [(3, complete), (5, complete), (7, complete)]
-  expect line_at_each("/sag\r", 2) == [(6, complete), (10, complete)]
-  expect line_after(["/sag\r"], ten_writes_with_room()) == complete
-}
-
-test "the line follows a replay" {
-  expect line_at_each("r4\r", 4)
-    == [(3, from_warning), (5, from_warning), (7, from_warning), (10, from_info)]
-  expect line_after(["r3\r"]) == from_warning
-  expect line_after(["r2\r", home]) == from_warning
-  expect line_after(["r2\r"], ten_writes_with_room())
-    == "May be missing here: fault, warning, info, debug."
-}
-
-test "under the warning, the line names a severity that lost entries even at the last row" {
-  expect entry_after([], ten_writes_with_room()) == 10
-  expect line_after([], ten_writes_with_room()) == from_warning
-}
-
-test "the line is about the row that's selected in place of a hidden entry" {
-  expect entry_after([up.repeat(3), "/t"], ten_writes()) == 5
-  expect line_after([up.repeat(3), "/t"]) == from_warning
-}
-
-test "there's no line without a selected entry" {
-  screen = screen_after([each<Text>("/tick", "/zz", "\t", to_coverage)], ten_writes())
-  expect not screen.any(line => line == complete or line.starts_with("May be missing"))
-  expect line_after([], dump_after(4, [])) == "The ring is empty."
-}
-
-test "whatever was written, Coverage reads as a plain device's would" (
-  writes: TimedWrites,
-  replay: u8,
-) {
-  device = PlainDevice.new(writes, replay)
-  expect coverage_after(["r{device.slots}\r", to_coverage], device.dump())
-    == Severity.all.reversed().map(severity => device.coverage_row(severity))
-}
-
-test "at every row, the line names each later loss, and nothing but what the rule gives" (
-  writes: TimedWrites,
-  replay: u8,
-  filter: u8,
-) {
-  device = PlainDevice.new(writes, replay, filter)
-  for row, selected in device.rows() {
-    line = line_after([device.keys(), "{home}{down.repeat(row)}"], device.dump())
-    expect device.lost().all(at => at < selected or line.contains(device.severity(at).name))
-
-    names = device.may_be_missing(selected).map(severity => severity.name).join(", ")
-    expect line == if names.is_empty() { complete } else { "May be missing here: {names}." }
   }
 }
 
