@@ -1,5 +1,6 @@
 // The entries' page, and moving through it by rows and by time.
 import ../fixtures { dump_after }
+import ../sample
 import ./session { escape, home, left, right, screen_after, selection_after, up }
 
 test "the entries are listed in write order" {
@@ -65,6 +66,19 @@ test "a time with no day is on the selected entry's day" {
   days = dump_after(6, [(60s, :tick), (7200s, :tick), (86_460s, :tick), (93_600s, :tick)])
   expect selection_after(["t0:01\r"], days) == "1d 00:01:00.000 debug tick 3"
   expect selection_after([home, "t2:00\r"], days) == "0d 02:00:00.000 debug tick 2"
+}
+
+test "the day is that of the row that t selected, and a refusal leaves that row selected" {
+  (pump, keys) = (sample.dump(), "t1d\rt06:00\r")
+  expect selection_after(["t1d\r"], pump).starts_with("0d 23:56:32.258 info radio_tx ")
+  expect selection_after([keys], pump).starts_with("0d 05:59:57.558 warning battery_low ")
+
+  (typed, refusal) = each<(Str, Str)>(
+    ("b2 noon", "Type a time such as 2d 03:15:20."),
+    ("b2 06:00", "Type a boot from 1 to 1."),
+  )
+  expect screen_after([keys, "t{typed}\r"], pump).last() == refusal
+  expect selection_after([keys, "t{typed}\r"], pump) == selection_after([keys], pump)
 }
 
 test "a time that's refused stays at the prompt, and Esc gives up" {

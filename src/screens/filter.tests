@@ -2,9 +2,13 @@
 import system { FakeDisk }
 import ../fixtures { small_dump }
 import ../sample
-import ./session { entries_after, escape, frame_after, lines_of, screen_after, selection_after, up }
+import ./session {
+  entries_after, escape, frame_after, left, lines_of, screen_after, selection_after, up,
+}
 
 with Fs, Disk, FileInfo, FileControl = FakeDisk.new()
+
+const all_of_sample = "All events: 216,621 written = 1,024 retained + 215,597 lost"
 
 test "typing brwn narrows the entries and the summary to brownouts, before Enter" {
   expect entries_after(["/brwn"])
@@ -28,12 +32,22 @@ test "the filter's prompt opens with the filter in it" {
   expect screen_after(["/br\r", "/wn"]) == screen_after(["/brwn"])
 }
 
+test "a filter that's edited in its middle outlasts another prompt, until Esc clears it" {
+  (pump, totals) = (sample.dump(), "Matching \"brwn\": 11 written = 11 retained + 0 lost")
+  typed = "/bwn{left}{left}r"
+  expect screen_after([typed], pump).last_items(3)[..2] == [totals, "Filter: brwn"]
+  expect screen_after([typed, "\rtnoon", escape], pump).has(totals)
+  expect screen_after([typed, "\rtnoon", escape, "/"], pump).has("Filter: brwn")
+
+  cleared: List<Str> = [typed, "\rtnoon", escape, "/", escape]
+  expect screen_after(cleared, pump).has(all_of_sample)
+  expect selection_after(cleared, pump) == "2d 05:17:10.773 fault brownout 2657"
+}
+
 test "a blank filter shows all events, and a capital makes case count" {
   expect screen_after(["/ \r"]) == screen_after([])
   expect screen_after(["/Brwn"]).has("No retained entry matches the filter.")
 }
-
-const all_of_sample = "All events: 216,621 written = 1,024 retained + 215,597 lost"
 
 test "a filter that's just a space of any kind hides nothing" {
   space = each<Str>("\u{a0}", "\u{3000}", "\u{2003}", "\u{200b}", "\u{feff}")

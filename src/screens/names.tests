@@ -1,8 +1,8 @@
 // Event names that are cut, empty, alike or not plain ASCII.
 import system { FakeDisk }
 import ../dump { Dump }
-import ../fixtures { dump_after, small_dump }
-import ./session { saved_rows, screen_after, selection_after }
+import ../fixtures { dump_after, patched, small_dump, with_written }
+import ./session { entry_after, saved_rows, screen_after, selection_after }
 
 with Fs, Disk, FileInfo, FileControl = FakeDisk.new()
 
@@ -35,6 +35,21 @@ test "a dump with cut or empty names opens, and its summary lists them" {
     "event_2 debug 0 0 0 0",
     "All events: 3 written = 3 retained + 0 lost",
   ]
+}
+
+test "a name ends at its first zero byte, and keeps its counts across a wrap" {
+  device = with_written(dump_after(2, [(5s, :tick), (5s, :stall)], [:tick, :stall]), :tick, 65_537)
+  bytes = patched(patched(device.encode(oldest_slot: 1), 20, "tick\x00old"), 60, "\x00stall")
+  opened = dump.decode(bytes)
+  expect screen_after([], opened)[1..6] == [
+    "Time Severity Event Value",
+    "0d 00:00:05.000 debug tick 1",
+    "0d 00:00:05.000 warning event_1 2",
+    "Complete from here on.",
+    "All events: 65,538 written = 2 retained + 65,536 lost",
+  ]
+  expect entry_after([], opened) == 2
+  expect screen_after(["\t"], opened).has("tick debug 65,537 1 65,536 1")
 }
 
 test "the filter and a saved file have such names as they're shown" {

@@ -35,6 +35,19 @@ test "a refusal is forgotten once the answer is edited or given up" {
   expect screen_after(["r7\r", escape, "t"]) == screen_after(["t"])
 }
 
+test "a refused number of slots can be corrected and accepted" {
+  pump = sample.dump()
+  expect screen_after(["r2000\r"], pump).last() == "Type a number from 1 to 1,024."
+  expect screen_after(["r2000\r", left], pump).last() == "Type a number from 1 to 1,024."
+  expect screen_after(["r2000\r", "\x7f"], pump).last_items(2)
+    == ["Replay with: 200", "Enter accept Esc cancel"]
+
+  screen = screen_after(["r2000\r", "\x7f", "\r"], pump)
+  expect screen[1]
+    == "Replay: a ring of 200 would have lost 824 more entries than the device's 1,024."
+  expect screen.has("All events: 216,621 written = 200 retained + 216,421 lost")
+}
+
 test "a no-break space is a space in a filter, a number of slots and a time" {
   pump = sample.dump()
   expect screen_after(["/brwn{no_break}\r"], pump)

@@ -47,6 +47,14 @@ test "halving stops at one slot, and doubling or Esc comes back to the device's 
   expect screen_after(["-", escape]) == screen_after([])
 }
 
+test "halving rounds up, and doubling stops at the device's slots" {
+  pump = sample.dump()
+  expect screen_after(["r1,000\r"], pump)[0].ends_with(" 1,000 of 1,000 slots used")
+  expect screen_after(["r1,000\r+"], pump) == screen_after([], pump)
+  expect screen_after(["r1,000\r+", "r5\r-"], pump)[0].ends_with(" 3 of 3 slots used")
+  expect screen_after(["r1,000\r+", "r5\r-+"], pump)[0].ends_with(" 6 of 6 slots used")
+}
+
 test "a filter doesn't change what a replay keeps" {
   expect entries_after(["/radio\r", "r4\r"]) == ["0d 01:06:40.000 info radio_tx 7"]
 }

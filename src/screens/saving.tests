@@ -33,6 +33,13 @@ test "if Tab turns the page at the prompt, Enter still saves the entries" {
   expect saved_rows("a.csv").size == 6
 }
 
+test "a save that ends on the summary has just the filter's entries" {
+  screen = screen_after(["/low bat\r", "wa.csv", "\t", "\r"], sample.dump())
+  expect screen[1].starts_with("Event Severity") and screen.last() == "Saved 39 entries to a.csv."
+  rows = saved_rows("a.csv")
+  expect rows.size == 39 and rows.all(row => row.contains(",battery_low,"))
+}
+
 test "a save has the rows that match the filter" {
   expect screen_after(["/flash\r", "wflash.csv\r"], sample.dump()).last()
     == "Saved 2 entries to flash.csv."
@@ -164,4 +171,17 @@ test "a save that failed can be tried again with just Enter" {
   session.send_keys("\r")
   _ = render(edit session, edit app)
   expect app.prompt is none and saved_rows("a.csv").size == 6
+}
+
+test "a save that was refused can be tried again once the file in its way is gone" {
+  var app = App.new("pump.ring", sample.dump()), session = ui.Session.new((80, 17))
+  io.save("crlf.csv", "{csv_heading}\r\n")
+  session.send_keys("wcrlf.csv\r")
+  expect lines_of(render(edit session, edit app)).last()
+    == "Can't save crlf.csv: it's already there, and isn't a saved report."
+
+  io.remove("crlf.csv")
+  session.send_keys("\r")
+  expect lines_of(render(edit session, edit app)).last() == "Saved 1,024 entries to crlf.csv."
+  expect app.prompt is none
 }
