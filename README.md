@@ -134,9 +134,9 @@ Reading a dump:
   decoder panic.
 - The entries come out in write order, each with its event type's severity, the counts are the dump's
   own, and the names read as above.
-- A dump is marked for the warning just when it lost an entry that it had room for, or one more
-  severe than an entry that it kept. A device that follows the drop rule is never marked, but one
-  that breaks it may go unmarked.
+- A dump gets the warning just when it lost an entry that it had room for, or one more
+  severe than an entry that it kept. A device that follows the drop rule never gets it, but one
+  that breaks it may not get it either.
 - Boots are numbered as above, so a clock that never goes back has just one. No filter or replay
   changes an entry's boot.
 

@@ -35,7 +35,7 @@ pub table Prompt | label: Str     | placeholder: Str {
 pub type App {
   pub readonly file_name: Text,
   pub readonly dump: Frozen<Dump>,
-  pub readonly follows_drop_rule: Bool,
+  pub readonly gets_warning: Bool,
   pub readonly page: Page = :entries,
   pub readonly filter: Text = "",
   pub readonly step: Step = :minute,
@@ -77,7 +77,7 @@ pub type App {
   // What the last key saved, if anything.
   pub readonly confirmation: Text = "",
 }
-  claim @follows_drop_rule == @dump.value.follows_drop_rule()
+  claim @gets_warning == @dump.value.gets_warning()
   claim every method { @dump.value == old @dump.value }
 
   // The ring is what its number of slots keeps of the dump, with the dump's counts of writes.
@@ -93,7 +93,7 @@ pub type App {
   claim @totals.lost + @totals.retained == @totals.written
 
   // So are the coverage, which no filter has a part in, and the rows that are in doubt.
-  claim @coverage == coverage.by_rank(@dump.events, @ring.value, @follows_drop_rule)
+  claim @coverage == coverage.by_rank(@dump.events, @ring.value, @gets_warning)
   claim @rows_in_doubt
     == coverage.rows_in_doubt(@dump.events, @ring.value, @coverage, @events.value, @rows.value.size)
 
@@ -126,12 +126,12 @@ pub fn App.new(file_name: Str, take dump: Dump) -> App {
 
   events = search.matching_events(dump.events, "")
   rows = search.entries_of(dump.ring, events)
-  follows_drop_rule = dump.follows_drop_rule()
-  by_rank = coverage.by_rank(dump.events, dump.ring, follows_drop_rule)
+  gets_warning = dump.gets_warning()
+  by_rank = coverage.by_rank(dump.events, dump.ring, gets_warning)
   proof drop_rule.nothing_lost_with_room(dump.ring.entries, dump.ring.capacity)
   App {
     file_name,
-    follows_drop_rule,
+    gets_warning,
     widest_name: dump.events.map(event => tui.display_width(event.name)).max() else 0,
     most_written: dump.ring.tallies.max_by(tally => tally.written.total())?.written else Counter {},
     totals: summary.totals(dump.ring, events),
@@ -167,7 +167,7 @@ fn place(choice: Anchor, rows: [Entry]) -> (Size, Anchor?) {
 // ring's coverage, so that typing a filter needn't work it out again.
 fn App.show(edit self, take ring: Frozen<Ring>, take by_rank: List<Coverage>, filter: Str) {
   proved require is_replay_of(ring.value, @dump.ring)
-  proved require by_rank == coverage.by_rank(@dump.events, ring.value, @follows_drop_rule)
+  proved require by_rank == coverage.by_rank(@dump.events, ring.value, @gets_warning)
   claim @ring.value == (old ring).value and @filter == filter
 
   // If the chosen entry is among the new rows, it's the one selected.
@@ -290,7 +290,7 @@ fn App.replay(edit self, slots: Size) {
   claim @keeps_choice_of(old self)
 
   ring = @dump.ring.replay(slots)
-  by_rank = coverage.by_rank(@dump.events, ring, @follows_drop_rule)
+  by_rank = coverage.by_rank(@dump.events, ring, @gets_warning)
   @show(Frozen.of(ring), by_rank, @filter)
 }
 

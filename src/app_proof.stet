@@ -93,7 +93,7 @@ pub proof fn slots_needed_is_smallest_ring(
     app.coverage[rank],
     app.dump.events,
     app.ring.value,
-    app.follows_drop_rule,
+    app.gets_warning,
     rank,
     writes,
     slots,

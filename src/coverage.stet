@@ -19,15 +19,15 @@ pub data Coverage {
   slots_needed: i128,
 }
 
-// Returns a row for each severity, in order of rank. `follows_drop_rule` is about the dump, even if
+// Returns a row for each severity, in order of rank. `gets_warning` is about the dump, even if
 // `ring` is a replay of it.
-pub fn by_rank(types: [EventType], ring: Ring, follows_drop_rule: Bool) -> List<Coverage> {
+pub fn by_rank(types: [EventType], ring: Ring, gets_warning: Bool) -> List<Coverage> {
   require types.size == ring.tallies.size
   claim result.size == 4
-  claim every rank in 0..4 { result[rank].is_of(types, ring, follows_drop_rule, rank) }
+  claim every rank in 0..4 { result[rank].is_of(types, ring, gets_warning, rank) }
 
   firsts = first_of_each_rank(ring.entries)
-  List.filled_by(4, rank => of_rank(types, ring, follows_drop_rule, rank, firsts[rank]))
+  List.filled_by(4, rank => of_rank(types, ring, gets_warning, rank, firsts[rank]))
 }
 
 fn first_of_each_rank(entries: [Entry]) -> [Size?; 4] {
@@ -42,13 +42,13 @@ fn first_of_each_rank(entries: [Entry]) -> [Size?; 4] {
 fn of_rank(
   types: [EventType],
   ring: Ring,
-  follows_drop_rule: Bool,
+  gets_warning: Bool,
   rank: Int,
   first_retained: Size?,
 ) -> Coverage {
   proved require types.size == ring.tallies.size and 0 <= rank < 4
   proved require is_first_of_rank(ring.entries, first_retained, rank)
-  claim result.is_of(types, ring, follows_drop_rule, rank)
+  claim result.is_of(types, ring, gets_warning, rank)
 
   var written: i128 = 0, lost: i128 = 0, written_above: i128 = 0
   for event, tally in ring.tallies {
@@ -67,7 +67,7 @@ fn of_rank(
     written,
     lost,
     first_retained,
-    complete_from: complete_from(lost > 0, follows_drop_rule, first_retained),
+    complete_from: complete_from(lost > 0, gets_warning, first_retained),
 
     // Less severe entries always make way, so they need no room.
     slots_needed: max(written + written_above, 1),
@@ -75,11 +75,11 @@ fn of_rank(
 }
 
 // A severity loses its oldest entries first, so all its losses come before the first that it keeps.
-table complete_from(has_lost: Bool, follows_drop_rule: Bool, first: Size?) -> CompleteFrom {
-  false | _     | _        => :start
-  _     | false | _        => :unknown
-  _     | _     | none     => :nowhere
-  _     | _     | some(at) => :entry(at)
+table complete_from(has_lost: Bool, gets_warning: Bool, first: Size?) -> CompleteFrom {
+  false | _    | _        => :start
+  _     | true | _        => :unknown
+  _     | _    | none     => :nowhere
+  _     | _    | some(at) => :entry(at)
 }
 
 // The rows are the ring's entries of these event types. For each rank, this returns how many of

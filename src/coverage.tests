@@ -5,7 +5,7 @@ import ./fixtures {
 }
 
 fn coverage_of(dump: Dump) -> List<Coverage> {
-  by_rank(dump.events, dump.ring, dump.follows_drop_rule())
+  by_rank(dump.events, dump.ring, dump.gets_warning())
 }
 
 test "each severity adds up its event types, and is complete from its first retained entry" {
@@ -16,7 +16,7 @@ test "each severity adds up its event types, and is complete from its first reta
   expect rows.map(row => row.complete_from) == [:nowhere, :nowhere, :entry(2), :start]
 }
 
-test "if the device broke the drop rule, only a severity that lost nothing is known to be complete" {
+test "under the warning, only a severity that lost nothing is known to be complete" {
   expect coverage_of(ten_writes_with_room()).map(row => row.complete_from)
     == [:unknown, :unknown, :unknown, :start]
 }
@@ -29,7 +29,7 @@ test "a severity that was never written is complete, and a ring has at least one
 
 test "the most event types, each with a full counter, add up exactly" {
   types = List.filled(65_535, EventType { name: "brownout", severity: :fault })
-  rows = by_rank(types, Ring.restore(1, [], List.filled(65_535, Counter.new(max_total))), false)
+  rows = by_rank(types, Ring.restore(1, [], List.filled(65_535, Counter.new(max_total))), true)
   expect "{rows[3].written}" == "18446462598732775425" and rows[3].lost == rows[3].written
   expect rows.all(row => row.slots_needed == rows[3].written)
 }

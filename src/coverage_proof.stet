@@ -41,7 +41,7 @@ pub spec fn Coverage.is_of(
   self,
   types: [EventType],
   ring: Ring,
-  follows_drop_rule: Bool,
+  gets_warning: Bool,
   rank: Int,
 ) -> Bool {
   types.size == ring.tallies.size
@@ -54,9 +54,9 @@ pub spec fn Coverage.is_of(
     })
     and match @complete_from {
       :start => true
-      :unknown => not follows_drop_rule
-      :nowhere => follows_drop_rule and @first_retained is none
-      :entry(at) => follows_drop_rule and @first_retained == at
+      :unknown => gets_warning
+      :nowhere => not gets_warning and @first_retained is none
+      :entry(at) => not gets_warning and @first_retained == at
     }
 }
 
@@ -85,14 +85,12 @@ pub proof fn slots_needed_is_least(
   row: Coverage,
   types: [EventType],
   ring: Ring,
-  follows_drop_rule: Bool,
+  gets_warning: Bool,
   rank: Int,
   writes: [Entry],
   slots: Int,
 ) {
-  require row.is_of(types, ring, follows_drop_rule, rank),
-    has_counted(types, ring, writes),
-    slots >= 1
+  require row.is_of(types, ring, gets_warning, rank), has_counted(types, ring, writes), slots >= 1
   claim (slots >= row.slots_needed)
     == (after_writes([], writes, slots).count(entry => entry.rank() >= rank)
       == writes.count(entry => entry.rank() >= rank))

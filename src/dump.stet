@@ -29,10 +29,11 @@ pub data Dump { events: List<EventType>, ring: Ring }
 // An empty dump counts as one boot.
 pub fn Dump.last_boot(self) -> Boot { @ring.entries.last()?.boot else 1 }
 
-// Returns false if the device lost an entry that it had room for, or one more severe than an entry
-// that it kept. That's a bug in the device, and a replay of such a dump can't be exact.
-pub fn Dump.follows_drop_rule(self) -> Bool {
-  claim result == every event in 0..@events.size {
+// A dump gets the warning if the device lost an entry that it had room for, or one more severe than
+// an entry that it kept. That breaks the drop rule, so a replay can't be exact. A device can break
+// the rule in other ways that leave no sign, and its dump then gets no warning.
+pub fn Dump.gets_warning(self) -> Bool {
+  claim (not result) == every event in 0..@events.size {
     @ring.tallies[event].lost == 0
       or may_have_lost(@ring.entries, @ring.capacity, Int(@events[event].severity))
   }
@@ -41,11 +42,11 @@ pub fn Dump.follows_drop_rule(self) -> Bool {
   is_full = @ring.entries.size == @ring.capacity
   for event, tally in @ring.tallies {
     if tally.lost > 0 and (not is_full or Int(@events[event].severity) > lowest_kept) {
-      return false
+      return true
     }
   }
 
-  true
+  false
 }
 
 pub type Problem =

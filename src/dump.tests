@@ -116,18 +116,13 @@ test "whatever its names hold, a dump opens with the same entries and counts" (
   expect renamed.events.map(event => event.severity) == dump.events.map(event => event.severity)
 }
 
-test "a ring that works is never accused of breaking the drop rule" (
-  spare: u8,
-  writes: List<fixtures.UsualEvent>,
-) {
-  expect fixtures.dump_after(1 + spare % 6, writes.map(event => (1s, event))).follows_drop_rule()
+test "a ring that works never gets the warning" (spare: u8, writes: List<fixtures.UsualEvent>) {
+  expect not fixtures.dump_after(1 + spare % 6, writes.map(event => (1s, event))).gets_warning()
 }
 
-test "a loss with room to spare breaks the drop rule" {
-  expect not decode(sealed(body())).follows_drop_rule()
-}
+test "a loss with room to spare gets the warning" { expect decode(sealed(body())).gets_warning() }
 
-test "a full ring breaks the drop rule just when it lost something more severe than it kept" {
+test "a full ring gets the warning just when it lost something more severe than it kept" {
   (kept, lost) = (each(Severity.all), each(Severity.all))
   events = [
     EventType { name: "kept", severity: kept },
@@ -137,5 +132,5 @@ test "a full ring breaks the drop rule just when it lost something more severe t
   var entries: List<Entry> = [Entry { time: 0, event: 1, severity: :fault }]
   entries.insert(each(0, 1), Entry { time: 0, event: 0, severity: kept })
   dump = Dump { events, ring: Ring.restore(2, entries, List.filled(3, Counter.new(1))) }
-  expect dump.follows_drop_rule() == (Int(lost) <= Int(kept))
+  expect dump.gets_warning() == (Int(lost) > Int(kept))
 }

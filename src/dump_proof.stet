@@ -38,8 +38,8 @@ proof fn counts_agree(entries: [Entry], bytes: [u8], event: Int) {
   if not entries.is_empty() { counts_agree(entries[..entries.size - 1], bytes, event) }
 }
 
-// A device that follows the drop rule is never accused of breaking it, whatever it wrote.
-pub proof fn working_device_isnt_accused(dump: Dump, writes: [Entry]) {
+// A device that follows the drop rule never gets the warning, whatever it wrote.
+pub proof fn working_device_gets_no_warning(dump: Dump, writes: [Entry]) {
   require dump.ring.entries == after_writes([], writes, dump.ring.capacity)
   require every entry in writes {
     entry.event < dump.events.size and entry.severity == dump.events[entry.event].severity
@@ -49,7 +49,7 @@ pub proof fn working_device_isnt_accused(dump: Dump, writes: [Entry]) {
     dump.ring.tallies[event].written.total() == writes.count(entry => entry.event == event)
   }
 
-  claim dump.follows_drop_rule()
+  claim not dump.gets_warning()
 
   prove every event in 0..dump.events.size {
     dump.ring.tallies[event].lost == 0
@@ -66,8 +66,8 @@ pub proof fn working_device_isnt_accused(dump: Dump, writes: [Entry]) {
 
 // A dump with no warning is one that the drop rule could have left. It would have, if the lost
 // entries were written first.
-pub proof fn unaccused_dump_is_possible(dump: Dump, lost: [Entry]) {
-  require dump.follows_drop_rule()
+pub proof fn dump_without_warning_is_possible(dump: Dump, lost: [Entry]) {
+  require not dump.gets_warning()
   require every entry in lost {
     entry.event < dump.events.size
       and entry.severity == dump.events[entry.event].severity

@@ -15,7 +15,7 @@ pub fn show(edit app: App) {
   })
 
   heading(app)
-  if not app.follows_drop_rule {
+  if app.gets_warning {
     ui.text(
       "This device lost entries that it should have kept, so a replay isn't exact.",
       style: Style { color: :yellow },
