@@ -196,7 +196,7 @@ pub fn App.may_be_missing(self, severity: Severity) -> Bool {
         == (coverage.has_loss_among(@dump.events, @ring.value, @events.value, Int(severity))
           and match @coverage[Int(severity)].complete_from {
             :start => false
-            :unknown | :nowhere => true
+            :unknown | :never => true
             :entry(first) => first > position
           })
     }

@@ -144,7 +144,7 @@ pub proof fn nothing_is_lost_once_complete(app: App, writes: [Entry], lost: Int)
   claim app.ring.tallies[writes[lost].event].lost > 0
   claim match app.coverage[writes[lost].rank()].complete_from {
     :start => false
-    :unknown | :nowhere => true
+    :unknown | :never => true
     :entry(first) => lost < positions_kept(writes, app.ring.capacity)[first]
   }
 

@@ -2,7 +2,7 @@
 part of ring
 
 // A number of entries for each rank of severity.
-type ByRank = [Size; 4]
+type ByRank = [Size; rank_count]
 
 fn Ring.write_each(edit self, batch: [Entry]) {
   require every entry in batch { entry.event < @tallies.size }
@@ -22,7 +22,7 @@ pub fn Ring.write_all(edit self, batch: [Entry]) {
       == (old @tallies)[event].written.total() + batch.count(entry => entry.event == event)
   }
 
-  var held = count_by_rank(@entries), drops: ByRank = [0; 4]
+  var held = count_by_rank(@entries), drops: ByRank = [0; rank_count]
   proof no_drops(@entries, drops)
   for done, entry in batch {
     // Sweeping now would give the ring that `write_each` has after this many writes.
@@ -41,7 +41,7 @@ pub fn Ring.write_all(edit self, batch: [Entry]) {
     }
 
     invariant survivors(@entries, drops).size == min(@entries.size, @capacity)
-    invariant every rank in 0..4 { held[rank] + drops[rank] == count_rank(@entries, rank) }
+    invariant every rank in 0..rank_count { held[rank] + drops[rank] == count_rank(@entries, rank) }
     invariant every kept in @entries { kept.event < @tallies.size }
     invariant every event in 0..@tallies.size {
       @tallies[event].lost + @entries.count(kept => kept.event == event)
@@ -65,9 +65,9 @@ pub fn Ring.write_all(edit self, batch: [Entry]) {
 }
 
 fn count_by_rank(entries: [Entry]) -> ByRank {
-  claim every rank in 0..4 { result[rank] == count_rank(entries, rank) }
+  claim every rank in 0..rank_count { result[rank] == count_rank(entries, rank) }
 
-  var counts: ByRank = [0; 4]
+  var counts: ByRank = [0; rank_count]
   for entry in entries { counts[entry.rank()] += 1 }
 
   counts
@@ -90,9 +90,9 @@ fn sweep(entries: [Entry], drops: ByRank, edit tallies: List<Tally>) -> List<Ent
         == tallies[event].written.total()
   }
 
-  var kept = List<Entry>(), seen: ByRank = [0; 4]
+  var kept = List<Entry>(), seen: ByRank = [0; rank_count]
   for at, entry in entries {
-    invariant every rank in 0..4 { seen[rank] == count_rank(entries[..at], rank) }
+    invariant every rank in 0..rank_count { seen[rank] == count_rank(entries[..at], rank) }
     invariant every event in 0..tallies.size {
       tallies[event].written == (old tallies)[event].written
         and tallies[event].lost

@@ -1,4 +1,5 @@
 // Why putting off a batch's drops until its end leaves the same entries as making each at once.
+// The ranks are spelled out here, as 0..4, so that a slip in `rank_count` can't change these terms.
 part of ring
 
 spec fn count_rank(entries: [Entry], rank: Int) -> Int {

@@ -3,12 +3,12 @@ part coverage_proof
 
 import ./drop_rule { after_writes }
 import ./dump { EventType }
-import ./entry { Entry, Severity }
+import ./entry { Entry, Severity, highest_rank, rank_count }
 import ./ring { Ring }
 import ./search
 
 // `entry` has a position among the ring's entries, since times can tie or go back.
-pub type CompleteFrom = start | unknown | nowhere | entry(Size)
+pub type CompleteFrom = start | unknown | never | entry(Size)
 
 // The counters of many event types can add up to more than an Int holds.
 pub data Coverage {
@@ -23,17 +23,17 @@ pub data Coverage {
 // `ring` is a replay of it.
 pub fn by_rank(types: [EventType], ring: Ring, gets_warning: Bool) -> List<Coverage> {
   require types.size == ring.tallies.size
-  claim result.size == 4
-  claim every rank in 0..4 { result[rank].is_of(types, ring, gets_warning, rank) }
+  claim result.size == rank_count
+  claim every rank in 0..rank_count { result[rank].is_of(types, ring, gets_warning, rank) }
 
   firsts = first_of_each_rank(ring.entries)
-  List.filled_by(4, rank => of_rank(types, ring, gets_warning, rank, firsts[rank]))
+  List.filled_by(rank_count, rank => of_rank(types, ring, gets_warning, rank, firsts[rank]))
 }
 
-fn first_of_each_rank(entries: [Entry]) -> [Size?; 4] {
-  claim every rank in 0..4 { is_first_of_rank(entries, result[rank], rank) }
+fn first_of_each_rank(entries: [Entry]) -> [Size?; rank_count] {
+  claim every rank in 0..rank_count { is_first_of_rank(entries, result[rank], rank) }
 
-  var firsts: [Size?; 4] = [none; 4]
+  var firsts: [Size?; rank_count] = [none; rank_count]
   for at, entry in reverse entries { firsts[entry.rank()] = at }
 
   firsts
@@ -46,14 +46,14 @@ fn of_rank(
   rank: Int,
   first_retained: Size?,
 ) -> Coverage {
-  proved require types.size == ring.tallies.size and 0 <= rank < 4
+  proved require types.size == ring.tallies.size and 0 <= rank < rank_count
   proved require is_first_of_rank(ring.entries, first_retained, rank)
   claim result.is_of(types, ring, gets_warning, rank)
 
   var written: i128 = 0, lost: i128 = 0, written_above: i128 = 0
   for event, tally in ring.tallies {
     invariant written == written_among(types, ring, event, rank, rank)
-    invariant written + written_above == written_among(types, ring, event, rank, 3)
+    invariant written + written_above == written_among(types, ring, event, rank, highest_rank)
     invariant lost == lost_among(types, ring, event, rank) and lost >= 0
 
     if Int(types[event].severity) > rank { written_above += tally.written.total() }
@@ -78,7 +78,7 @@ fn of_rank(
 table complete_from(has_lost: Bool, gets_warning: Bool, first: Size?) -> CompleteFrom {
   false | _    | _        => :start
   _     | true | _        => :unknown
-  _     | _    | none     => :nowhere
+  _     | _    | none     => :never
   _     | _    | some(at) => :entry(at)
 }
 
@@ -102,7 +102,7 @@ pub fn rows_in_doubt(
       == if has_loss_among(types, ring, events, rank) {
         match row.complete_from {
           :start => 0
-          :unknown | :nowhere => row_count
+          :unknown | :never => row_count
           :entry(first) => ring.entries[..first].count(entry => events.has(entry.event))
         }
       } else {
@@ -116,7 +116,7 @@ pub fn rows_in_doubt(
     if not has_lost { return 0 }
     match coverage[rank].complete_from {
       :start => 0
-      :unknown | :nowhere => row_count
+      :unknown | :never => row_count
       :entry(first) => search.count_before(ring, events, first)
     }
   })

@@ -13,7 +13,7 @@ test "each severity adds up its event types, and is complete from its first reta
   expect rows.map(row => "{row.written} {row.lost} {row.slots_needed}")
     == ["1 1 10", "2 2 9", "4 1 7", "3 0 3"]
   expect rows.map(row => row.first_retained) == [none, none, 2, 0]
-  expect rows.map(row => row.complete_from) == [:nowhere, :nowhere, :entry(2), :start]
+  expect rows.map(row => row.complete_from) == [:never, :never, :entry(2), :start]
 }
 
 test "under the warning, only a severity that lost nothing is known to be complete" {

@@ -1,4 +1,5 @@
 // What a row of coverage has to say, and why its number of slots is the one that's needed.
+// The highest rank is spelled out here, as 3, so that a slip in `highest_rank` can't change that.
 part of coverage
 
 // The writes of the first `events` event types whose ranks are from `lowest` to `highest`.
@@ -55,7 +56,7 @@ pub spec fn Coverage.is_of(
     and match @complete_from {
       :start => true
       :unknown => gets_warning
-      :nowhere => not gets_warning and @first_retained is none
+      :never => not gets_warning and @first_retained is none
       :entry(at) => not gets_warning and @first_retained == at
     }
 }

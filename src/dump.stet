@@ -29,6 +29,8 @@ pub data Dump { events: List<EventType>, ring: Ring }
 // An empty dump counts as one boot.
 pub fn Dump.last_boot(self) -> Boot { @ring.entries.last()?.boot else 1 }
 
+pub fn Dump.has_several_boots(self) -> Bool { @last_boot() > 1 }
+
 // A dump gets the warning if the device lost an entry that it had room for, or one more severe than
 // an entry that it kept. That breaks the drop rule, so a replay can't be exact. A device can break
 // the rule in other ways that leave no sign, and its dump then gets no warning.

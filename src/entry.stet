@@ -3,6 +3,9 @@
 // From the least severe to the most. A severity's position is its rank, and its code in a dump.
 pub type Severity = debug | info | warning | fault
 
+pub const rank_count = Severity.all.size
+pub const highest_rank = rank_count - 1
+
 // Milliseconds on the device's 48-bit clock. The clock can go back, as when the device restarts.
 pub type Time = Int where 0 <= it < 1 << 48
 

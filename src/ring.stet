@@ -3,7 +3,7 @@ part batch, batch_proof
 
 import ./counter { Counter, Total }
 import ./drop_rule { after_drop, after_write, after_writes, drop_after_write, next_to_drop }
-import ./entry { Entry }
+import ./entry { Entry, rank_count }
 
 // The counts for one event type.
 pub data Tally { written: Counter = Counter {}, lost: Total = 0 }

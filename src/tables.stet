@@ -46,7 +46,7 @@ pub fn entries(edit app: App) {
   if count == 0 { return notice("No retained entry matches the filter.") }
 
   query = fuzzy.query(app.filter)
-  columns = EntryColumn.all.filter(column => column != :boot or app.dump.value.last_boot() > 1)
+  columns = EntryColumn.all.filter(column => column != :boot or app.dump.value.has_several_boots())
   selected = ui.table_list(
     "entries",
     columns.map(column => ui.TableColumn {
@@ -188,7 +188,7 @@ fn coverage_text(app: App, severity: Severity, column: CoverageColumn) -> Text {
     :complete_from => match row.complete_from {
       :start => "start"
       :unknown => "unknown"
-      :nowhere => "never"
+      :never => "never"
       :entry(at) => boot_and_time(app, app.ring.entries[at])
     }
   }
@@ -196,7 +196,7 @@ fn coverage_text(app: App, severity: Severity, column: CoverageColumn) -> Text {
 
 fn boot_and_time(app: App, entry: Entry) -> Text {
   time = clock.format(entry.time)
-  if app.dump.value.last_boot() > 1 { "b{entry.boot} {time}" } else { time }
+  if app.dump.value.has_several_boots() { "b{entry.boot} {time}" } else { time }
 }
 
 // Underlines the letters that the filter matched.

@@ -104,7 +104,7 @@ fn prompt_line(edit app: App, prompt: Prompt) {
 }
 
 fn placeholder(app: App, prompt: Prompt) -> Text {
-  has_boots = prompt is :time and app.dump.value.last_boot() > 1
+  has_boots = prompt is :time and app.dump.value.has_several_boots()
   "{prompt.placeholder}{if has_boots { ", or b2 1d 03:15 in boot 2" } else { "" }}"
 }
 
