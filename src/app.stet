@@ -4,17 +4,14 @@ part app_proof
 import io
 import extra/tui
 import ./anchor { Anchor }
-import ./boots
 import ./clock
 import ./counter { Counter }
-import ./coverage { Coverage }
-import ./drop_rule { after_writes, is_lost, positions_kept }
+import ./coverage
+import ./drop_rule { is_lost, positions_kept }
 import ./dump { Dump }
 import ./entry { Boot, Entry, Severity, Time }
+import ./listing { Listing }
 import ./report
-import ./ring { Ring }
-import ./search
-import ./summary { Totals }
 import ./timeline { Step }
 
 pub table Page | title: Str {
@@ -31,40 +28,23 @@ pub table Prompt | label: Str     | placeholder: Str {
   file_name      | "Save as:"     | "a file name, such as report.csv"
 }
 
-// The state is copied at every key, so whatever grows with the dump is Frozen.
 pub type App {
   pub readonly file_name: Text,
-  pub readonly dump: Frozen<Dump>,
-  pub readonly gets_warning: Bool,
+  pub readonly listing: Listing,
   pub readonly page: Page = :entries,
-  pub readonly filter: Text = "",
   pub readonly step: Step = :minute,
 
-  // The ring that every page shows, which is the device's own or a replay into a smaller one.
-  pub readonly ring: Frozen<Ring>,
-
-  // The entries that match the filter, and the selected row.
-  pub readonly rows: Frozen<List<Entry>>,
+  // The selected row of each page.
   pub readonly selected: Size,
+  pub readonly selected_event: Size = 0,
+  pub readonly selected_severity: Severity = :fault,
 
   // The entry that the user last chose, while a filter or a replay hides it.
   hidden_choice: Anchor? = none,
 
-  // The event types that match the filter, their totals, and the selected row.
-  pub readonly events: Frozen<List<Size>>,
-  pub readonly totals: Totals,
-  pub readonly selected_event: Size = 0,
-
   // What the summary's columns need room for.
   pub readonly widest_name: Size,
   pub readonly most_written: Counter,
-
-  // The ring's coverage for each rank of severity, whatever the filter, and the selected row.
-  pub readonly coverage: List<Coverage>,
-  pub readonly selected_severity: Severity = :fault,
-
-  // For each rank, how many rows come before the record of the matching events is complete.
-  rows_in_doubt: List<Size>,
 
   // The open prompt, what's been typed at it, and why that was refused.
   pub readonly prompt: Prompt? = none,
@@ -77,35 +57,18 @@ pub type App {
   // What the last key saved, if anything.
   pub readonly confirmation: Text = "",
 }
-  claim @gets_warning == @dump.value.gets_warning()
-  claim every method { @dump.value == old @dump.value }
+  claim every method { @listing.dump.value == old @listing.dump.value }
 
-  // The ring is what its number of slots keeps of the dump, with the dump's counts of writes.
-  claim is_replay_of(@ring.value, @dump.ring)
-
-  // The rows and the totals are those of that ring and of the filter, and never of earlier ones.
-  claim @events.value == search.matching_events(@dump.events, @filter)
-  claim if search.is_unfiltered(@filter) { search.has_each_once(@events.value, @dump.events.size) }
-  claim every event in @events.value { event < @ring.tallies.size }
-  claim @rows.value == @ring.entries.filter(entry => @events.value.has(entry.event))
-  claim @totals.written == @events.value.sum(event => @ring.tallies[event].written.total())
-  claim @totals.lost == @events.value.sum(event => @ring.tallies[event].lost)
-  claim @totals.lost + @totals.retained == @totals.written
-
-  // So are the coverage, which no filter has a part in, and the rows that are in doubt.
-  claim @coverage == coverage.by_rank(@dump.events, @ring.value, @gets_warning)
-  claim @rows_in_doubt
-    == coverage.rows_in_doubt(@dump.events, @ring.value, @coverage, @events.value, @rows.value.size)
-
-  claim @selected < max(@rows.value.size, 1)
+  claim @selected < max(@listing.rows.value.size, 1)
   claim if @hidden_choice is some(choice) {
-    choice.find(@rows.value) is none and timeline.is_stand_in(@rows.value, @selected, choice.entry)
+    choice.find(@listing.rows.value) is none
+      and timeline.is_stand_in(@listing.rows.value, @selected, choice.entry)
   }
 
   // No filter or replay takes the user out of the chosen entry's boot while that has a row.
   claim if @hidden_choice is some(choice)
-      and @rows.value.any(row => row.boot == choice.entry.boot) {
-        @rows.value[@selected].boot == choice.entry.boot
+      and @listing.rows.value.any(row => row.boot == choice.entry.boot) {
+        @listing.rows.value[@selected].boot == choice.entry.boot
       }
 
   // The user's choice of entry is kept by everything but a move, or an answer at a prompt.
@@ -119,42 +82,33 @@ pub type App {
 
 // Starts at the newest entry.
 pub fn App.new(file_name: Str, take dump: Dump) -> App {
-  claim result.dump.value == old dump
-    and result.ring.value == (old dump).ring
-    and result.filter == ""
-  claim result.selected == max(result.rows.value.size - 1, 0)
+  claim result.listing.dump.value == old dump
+    and result.listing.ring.value == (old dump).ring
+    and result.listing.filter == ""
+  claim result.selected == max(result.listing.rows.value.size - 1, 0)
 
-  events = search.matching_events(dump.events, "")
-  rows = search.entries_of(dump.ring, events)
-  gets_warning = dump.gets_warning()
-  by_rank = coverage.by_rank(dump.events, dump.ring, gets_warning)
-  proof drop_rule.nothing_lost_with_room(dump.ring.entries, dump.ring.capacity)
+  widest_name = dump.events.map(event => tui.display_width(event.name)).max() else 0
+  most_written = dump.ring.tallies.max_by(tally => tally.written.total())?.written else Counter {}
+  listing = Listing.new(dump)
   App {
     file_name,
-    gets_warning,
-    widest_name: dump.events.map(event => tui.display_width(event.name)).max() else 0,
-    most_written: dump.ring.tallies.max_by(tally => tally.written.total())?.written else Counter {},
-    totals: summary.totals(dump.ring, events),
-    rows_in_doubt: coverage.rows_in_doubt(dump.events, dump.ring, by_rank, events, rows.size),
-    coverage: by_rank,
-    selected: max(rows.size - 1, 0),
-    ring: Frozen.of(dump.ring),
-    dump: Frozen.of(dump),
-    rows: Frozen.of(rows),
-    events: Frozen.of(events),
+    widest_name,
+    most_written,
+    selected: max(listing.rows.value.size - 1, 0),
+    listing,
   }
 }
 
 // Returns the entry that the user last chose. The selection stays on it or near it.
 fn App.choice(self) -> Anchor? {
-  claim if @hidden_choice is none and not @rows.value.is_empty() {
-    result is some(choice) and choice.is_at(@rows.value, @selected)
+  claim if @hidden_choice is none and not @listing.rows.value.is_empty() {
+    result is some(choice) and choice.is_at(@listing.rows.value, @selected)
   } else {
     result == @hidden_choice
   }
 
-  if @hidden_choice is not none or @rows.value.is_empty() { return @hidden_choice }
-  Anchor.new(@rows.value, @selected)
+  if @hidden_choice is not none or @listing.rows.value.is_empty() { return @hidden_choice }
+  Anchor.new(@listing.rows.value, @selected)
 }
 
 // Returns the row to select for a chosen entry, and the choice too if it isn't among the rows.
@@ -163,38 +117,37 @@ fn place(choice: Anchor, rows: [Entry]) -> (Size, Anchor?) {
   (timeline.stand_in(rows, choice.entry), choice)
 }
 
-// Changes the ring and the filter, along with all that's worked out from them. The caller has the
-// ring's coverage, so that typing a filter needn't work it out again.
-fn App.show(edit self, take ring: Frozen<Ring>, take by_rank: List<Coverage>, filter: Str) {
-  proved require is_replay_of(ring.value, @dump.ring)
-  proved require by_rank == coverage.by_rank(@dump.events, ring.value, @gets_warning)
-  claim @ring.value == (old ring).value and @filter == filter
+fn App.show(edit self, take listing: Listing) {
+  proved require listing.dump.value == @listing.dump.value
+  claim identical(@listing, old listing)
 
   // If the chosen entry is among the new rows, it's the one selected.
   claim if (old self).choice() is some(choice) {
-    @choice() == choice and every row in 0..@rows.value.size {
-      if choice.is_at(@rows.value, row) { @selected == row }
+    @choice() == choice and every row in 0..@listing.rows.value.size {
+      if choice.is_at(@listing.rows.value, row) { @selected == row }
     }
   }
 
-  events = search.matching_events(@dump.events, filter)
-  rows = search.entries_of(ring.value, events)
-  if @choice() is some(choice) { (@selected, @hidden_choice) = place(choice, rows) }
+  if @choice() is some(choice) {
+    (@selected, @hidden_choice) = place(choice, listing.rows.value)
+  }
 
-  @totals = summary.totals(ring.value, events)
-  @rows_in_doubt = coverage.rows_in_doubt(@dump.events, ring.value, by_rank, events, rows.size)
-  (@ring, @coverage, @filter) = (ring, by_rank, filter)
-  (@rows, @events) = (Frozen.of(rows), Frozen.of(events))
+  @listing = listing
 }
 
 // Returns whether a write of this severity that matches the filter may have been lost after the
 // selected entry.
 pub fn App.may_be_missing(self, severity: Severity) -> Bool {
-  claim every position in 0..@ring.entries.size {
+  claim every position in 0..@listing.ring.entries.size {
     if @is_selected(position) {
       result
-        == (coverage.has_loss_among(@dump.events, @ring.value, @events.value, Int(severity))
-          and match @coverage[Int(severity)].complete_from {
+        == (coverage.has_loss_among(
+          @listing.dump.events,
+          @listing.ring.value,
+          @listing.events.value,
+          Int(severity),
+        )
+          and match @listing.coverage[Int(severity)].complete_from {
             :start => false
             :unknown | :never => true
             :entry(first) => first > position
@@ -202,23 +155,27 @@ pub fn App.may_be_missing(self, severity: Severity) -> Bool {
     }
   }
 
-  @selected < @rows_in_doubt[Int(severity)]
+  @selected < @listing.rows_in_doubt[Int(severity)]
 }
 
 pub fn App.select(edit self, row: Size) {
-  require row < max(@rows.value.size, 1)
-  claim @selected == row and (@rows.value.is_empty() or @hidden_choice is none)
+  require row < max(@listing.rows.value.size, 1)
+  claim @selected == row and (@listing.rows.value.is_empty() or @hidden_choice is none)
 
   @selected = row
-  if not @rows.value.is_empty() { @hidden_choice = none }
+  if not @listing.rows.value.is_empty() { @hidden_choice = none }
 }
 
 pub fn App.step_later(edit self) {
-  if not @rows.value.is_empty() { @select(timeline.later(@rows.value, @selected, @step)) }
+  if not @listing.rows.value.is_empty() {
+    @select(timeline.later(@listing.rows.value, @selected, @step))
+  }
 }
 
 pub fn App.step_earlier(edit self) {
-  if not @rows.value.is_empty() { @select(timeline.earlier(@rows.value, @selected, @step)) }
+  if not @listing.rows.value.is_empty() {
+    @select(timeline.earlier(@listing.rows.value, @selected, @step))
+  }
 }
 
 pub fn App.change_step(edit self) { @step = @step.next() }
@@ -233,15 +190,15 @@ pub fn App.select_severity(edit self, severity: Severity) {
 
 // Goes to the selected severity's first retained entry, if it has one.
 pub fn App.go_to_first_retained(edit self) {
-  claim @ring.value == old @ring.value and @filter == old @filter
-  claim if old @coverage[Int(@selected_severity)].first_retained is some(at) {
-    @page == :entries and @choice() is some(choice) and choice.is_at(@ring.entries, at)
+  claim @listing.ring.value == old @listing.ring.value and @listing.filter == old @listing.filter
+  claim if old @listing.coverage[Int(@selected_severity)].first_retained is some(at) {
+    @page == :entries and @choice() is some(choice) and choice.is_at(@listing.ring.entries, at)
   } else {
     identical(self, old self)
   }
 
-  first = @coverage[Int(@selected_severity)].first_retained else return
-  (@selected, @hidden_choice) = place(Anchor.new(@ring.entries, first), @rows.value)
+  first = @listing.coverage[Int(@selected_severity)].first_retained else return
+  (@selected, @hidden_choice) = place(Anchor.new(@listing.ring.entries, first), @listing.rows.value)
   @page = :entries
 }
 
@@ -253,66 +210,42 @@ pub fn App.turn_page(edit self) {
 
 fn App.set_filter(edit self, filter: Str) {
   // A filter changes no event's counts.
-  claim @filter == filter and @ring.value == old @ring.value
+  claim @listing.filter == filter and @listing.ring.value == old @listing.ring.value
   claim @keeps_choice_of(old self)
 
   @selected_event = 0
-  @show(@ring, @coverage, filter)
+  @show(@listing.with_filter(filter))
 }
 
-pub fn App.shows_all_events(self) -> Bool {
-  claim if @filter.bytes.all(byte => byte == ' ') { result }
-
-  // The totals then count every event, and so hide no write and no loss.
-  claim if result {
-    @totals.written == @ring.tallies.sum(tally => tally.written.total())
-      and @totals.lost == @ring.tallies.sum(tally => tally.lost)
-  }
-
-  proof every_event_adds_up(@ring.value, @events.value)
-  search.is_unfiltered(@filter)
-}
-
-pub fn App.is_replaying(self) -> Bool { @ring.capacity < @dump.ring.capacity }
-
-// Returns how many more entries the ring that's shown has lost than the device's own.
-pub fn App.more_lost(self) -> Int {
-  claim result == extra_losses(@ring.value, @dump.ring, @dump.events.size)
-
-  proof extra_losses_add_up(@ring.value, @dump.ring, @dump.events.size)
-  @dump.ring.entries.size - @ring.entries.size
-}
-
-// Always starts from the device's ring, so that growing a replay brings its entries back.
 fn App.replay(edit self, slots: Size) {
-  proved require 1 <= slots <= @dump.ring.capacity
-  claim @ring.capacity == slots and @filter == old @filter
+  proved require 1 <= slots <= @listing.dump.ring.capacity
+  claim @listing.ring.capacity == slots and @listing.filter == old @listing.filter
   claim @keeps_choice_of(old self)
 
-  ring = @dump.ring.replay(slots)
-  by_rank = coverage.by_rank(@dump.events, ring, @gets_warning)
-  @show(Frozen.of(ring), by_rank, @filter)
+  @show(@listing.with_slots(slots))
 }
 
-pub fn App.halve_ring(edit self) { @replay(@ring.capacity.ceil_div(2)) }
+pub fn App.halve_ring(edit self) { @replay(@listing.ring.capacity.ceil_div(2)) }
 
-pub fn App.double_ring(edit self) { @replay(min(@ring.capacity * 2, @dump.ring.capacity)) }
+pub fn App.double_ring(edit self) {
+  @replay(min(@listing.ring.capacity * 2, @listing.dump.ring.capacity))
+}
 
 // Clears the filter, or if there's none, ends the replay.
 pub fn App.go_back(edit self) {
-  if @filter.is_empty() { @replay(@dump.ring.capacity) } else { @set_filter("") }
+  if @listing.filter.is_empty() { @replay(@listing.dump.ring.capacity) } else { @set_filter("") }
 }
 
 pub fn App.open_prompt(edit self, prompt: Prompt) {
   claim @keeps_rows_of(old self)
 
   (@prompt, @complaint) = (prompt, "")
-  @typed = if prompt is :filter { @filter } else { "" }
+  @typed = if prompt is :filter { @listing.filter } else { "" }
   @editor = tui.Editor.with_text(@typed, [])
 }
 
 pub fn App.set_editor(edit self, take editor: tui.Editor) {
-  claim @ring.value == old @ring.value
+  claim @listing.ring.value == old @listing.ring.value
   claim if old @prompt == :file_name { @keeps_rows_of(old self) }
 
   typed = editor.text()
@@ -323,8 +256,8 @@ pub fn App.set_editor(edit self, take editor: tui.Editor) {
 // The filter follows each key, without waiting for Enter.
 fn App.set_typed(edit self, typed: Str) {
   claim @keeps_choice_of(old self)
-  claim @filter == if old @prompt == :filter { typed } else { old @filter }
-  claim @ring.value == old @ring.value
+  claim @listing.filter == if old @prompt == :filter { typed } else { old @listing.filter }
+  claim @listing.ring.value == old @listing.ring.value
   claim if old @prompt == :file_name { @keeps_rows_of(old self) }
 
   (@typed, @complaint) = (typed, "")
@@ -361,15 +294,15 @@ pub fn App.accept_prompt(edit self) {
 
 fn App.go_to_typed_time(edit self) {
   (typed_boot, typed_time) = clock.cut_boot(@typed)
-  near = if typed_boot is none { @rows.value.get(@selected)?.time else 0 } else { 0 }
+  near = if typed_boot is none { @listing.rows.value.get(@selected)?.time else 0 } else { 0 }
   time = clock.parse(typed_time, near) else {
     @complaint = "Type a time such as 2d 03:15:20."
     return
   }
 
-  last_boot = @dump.value.last_boot()
+  last_boot = @listing.dump.value.last_boot()
   if typed_boot is none {
-    if @rows.value.get(@selected)?.boot is some(boot) { @go_to(boot, time) }
+    if @listing.rows.value.get(@selected)?.boot is some(boot) { @go_to(boot, time) }
   } else if typed_boot?.to_int() is some(boot) and 1 <= boot <= last_boot {
     @go_to(boot, time)
   } else {
@@ -378,13 +311,13 @@ fn App.go_to_typed_time(edit self) {
 }
 
 fn App.go_to(edit self, boot: Boot, time: Time) {
-  claim if @rows.value.any(row => row.boot == boot) {
-    timeline.is_nearest(@rows.value, @selected, boot, time)
+  claim if @listing.rows.value.any(row => row.boot == boot) {
+    timeline.is_nearest(@listing.rows.value, @selected, boot, time)
   } else {
     @selected == old @selected and @hidden_choice == old @hidden_choice
   }
 
-  if timeline.nearest(@rows.value, boot, time) is some(row) {
+  if timeline.nearest(@listing.rows.value, boot, time) is some(row) {
     @select(row)
   } else {
     @complaint = "Boot {boot} has no entries shown."
@@ -396,22 +329,22 @@ fn App.replay_typed_slots(edit self) {
   if Severity.from_name(@typed.trim()) is some(severity) {
     @replay_slots_needed(severity)
   } else if @typed.trim().replace(",", "").to_int() is some(slots)
-      and 1 <= slots <= @dump.ring.capacity {
+      and 1 <= slots <= @listing.dump.ring.capacity {
     @replay(slots)
   } else {
-    @complaint = "Type a number from 1 to {@dump.ring.capacity.with_commas()}."
+    @complaint = "Type a number from 1 to {@listing.dump.ring.capacity.with_commas()}."
   }
 }
 
 fn App.replay_slots_needed(edit self, severity: Severity) {
   claim @keeps_choice_of(old self)
-  claim if old @coverage[Int(severity)].slots_needed <= @dump.ring.capacity {
-    @ring.capacity == old @coverage[Int(severity)].slots_needed
+  claim if old @listing.coverage[Int(severity)].slots_needed <= @listing.dump.ring.capacity {
+    @listing.ring.capacity == old @listing.coverage[Int(severity)].slots_needed
   } else {
     @keeps_rows_of(old self) and not @complaint.is_empty()
   }
 
-  (needed, most) = (@coverage[Int(severity)].slots_needed, @dump.ring.capacity)
+  (needed, most) = (@listing.coverage[Int(severity)].slots_needed, @listing.dump.ring.capacity)
   if needed <= most {
     @replay(Size(needed))
   } else {
@@ -425,7 +358,9 @@ fn App.save_as_typed_name(edit self) {
 
   // What's saved is the rows, and the prompt closes just if that succeeded.
   claim before report.save(name, events, rows) {
-    name == old @typed.trim() and events == old @dump.events and rows == old @rows.value
+    name == old @typed.trim()
+      and events == old @listing.dump.events
+      and rows == old @listing.rows.value
   }
 
   claim @complaint.is_empty() == report.save returned _
@@ -436,7 +371,7 @@ fn App.save_as_typed_name(edit self) {
     return
   }
 
-  report.save(name, @dump.events, @rows.value) catch e {
+  report.save(name, @listing.dump.events, @listing.rows.value) catch e {
     @complaint = match e {
       io.Error(error) => "Can't save {name}: {error.reason}."
       report.InTheWay(file) => "Can't save {name}: {file.reason}."
@@ -447,7 +382,7 @@ fn App.save_as_typed_name(edit self) {
 
   // The same name may have failed before, as when the disk was full.
   @complaint = ""
-  @confirmation = "Saved {@rows.value.size.with_noun("entry", "entries")} to {name}."
+  @confirmation = "Saved {@listing.rows.value.size.with_noun("entry", "entries")} to {name}."
 }
 
 pub fn App.clear_confirmation(edit self) {

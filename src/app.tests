@@ -55,7 +55,7 @@ test "a hidden entry gives way to the nearest in its boot, and comes back" {
   var app = App.new("pump.ring", dump_after(6, writes))
   app.select(1)
   if each(true, false) { app.set_filter("brwn") } else { app.replay(4) }
-  expect app.rows.value[app.selected].value == 3
+  expect app.listing.rows.value[app.selected].value == 3
   app.go_back()
   expect app.selected == 1
 }
@@ -75,9 +75,9 @@ type Actions = List<Action> where it.size <= 8
 
 fn App.act(edit self, action: Action) {
   match action {
-    :select(row) => @select(row % max(@rows.value.size, 1))
+    :select(row) => @select(row % max(@listing.rows.value.size, 1))
     :filter(event) => @set_filter(event.name)
-    :replay(slots) => @replay(1 + slots % @dump.ring.capacity)
+    :replay(slots) => @replay(1 + slots % @listing.dump.ring.capacity)
     :back => @go_back()
     :go_to(second) => @enter_time("0:00:0{second}")
     :go_to_boot(boot, second) => @enter_time("b{boot} 0:00:0{second}")
@@ -122,14 +122,17 @@ fn plain_boot(dump: Dump, of: Entry) -> Int {
 }
 
 fn plain_nearest(app: App, boot: Int, time: Int) -> Entry? {
-  in_boot = app.rows.value.filter(row => plain_boot(app.dump.value, row) == boot)
+  in_boot = app.listing.rows.value.filter(row => plain_boot(app.listing.dump.value, row) == boot)
   in_boot.sorted_by(row => ((row.time - time).abs(), row.value)).first()
 }
 
 fn plain_selection(app: App, chosen: Entry) -> Entry? {
-  rows = app.rows.value
+  rows = app.listing.rows.value
   if rows.has(chosen) { return chosen }
-  if plain_nearest(app, plain_boot(app.dump.value, chosen), chosen.time) is some(row) { return row }
+  if plain_nearest(app, plain_boot(app.listing.dump.value, chosen), chosen.time) is some(row) {
+    return row
+  }
+
   if rows.last_where(row => row.value < chosen.value) is some(row) { return row }
   rows.first_where(row => row.value > chosen.value)
 }
@@ -145,7 +148,7 @@ test "whatever the clock did, the selection is the one that a plain viewer would
   for action in actions {
     if plain_selection(app, chosen) is some(selected) {
       chosen = match action {
-        :select(row) => app.rows.value[row % app.rows.value.size]
+        :select(row) => app.listing.rows.value[row % app.listing.rows.value.size]
         :go_to(second) =>
           plain_nearest(app, plain_boot(dump, selected), second * 1000) else panic("it has a row")
         :go_to_boot(boot, second) => plain_nearest(app, boot, second * 1000) else chosen
@@ -155,11 +158,11 @@ test "whatever the clock did, the selection is the one that a plain viewer would
 
     // This can choose an entry even while there are no rows.
     if action is :go_to_first(severity) {
-      chosen = app.ring.entries.first_where(entry => entry.severity == severity) else chosen
+      chosen = app.listing.ring.entries.first_where(entry => entry.severity == severity) else chosen
     }
 
     app.act(action)
-    expect app.rows.value.get(app.selected) == plain_selection(app, chosen)
-    expect app.rows.value.all(row => row.boot == plain_boot(dump, row))
+    expect app.listing.rows.value.get(app.selected) == plain_selection(app, chosen)
+    expect app.listing.rows.value.all(row => row.boot == plain_boot(dump, row))
   }
 }

@@ -6,6 +6,7 @@ import extra/tui { Style, StyledRange }
 import ./app { App }
 import ./clock
 import ./entry { Entry, Severity }
+import ./listing { Listing }
 
 table EntryColumn | title: Str | width: ui.Length | align: ui.Align {
   boot            | "Boot"     | :fit             | :right
@@ -41,12 +42,13 @@ table style_of(severity: Severity) -> Style {
 }
 
 pub fn entries(edit app: App) {
-  count = app.rows.value.size
-  if app.dump.ring.entries.is_empty() { return notice("The ring is empty.") }
+  count = app.listing.rows.value.size
+  if app.listing.dump.ring.entries.is_empty() { return notice("The ring is empty.") }
   if count == 0 { return notice("No retained entry matches the filter.") }
 
-  query = fuzzy.query(app.filter)
-  columns = EntryColumn.all.filter(column => column != :boot or app.dump.value.has_several_boots())
+  query = fuzzy.query(app.listing.filter)
+  columns =
+    EntryColumn.all.filter(column => column != :boot or app.listing.dump.value.has_several_boots())
   selected = ui.table_list(
     "entries",
     columns.map(column => ui.TableColumn {
@@ -58,13 +60,13 @@ pub fn entries(edit app: App) {
     app.selected,
     takes_focus: false,
     (row, column) => {
-      entry = app.rows.value[row]
+      entry = app.listing.rows.value[row]
       style = style_of(entry.severity)
       match columns[column] {
         :boot => ui.label("{entry.boot}", style: style, align: :right)
         :time => ui.label(clock.format(entry.time), style: style, align: :right)
         :severity => ui.label(entry.severity.name, style: style)
-        :event => name_cell(app.dump.events[entry.event].name, query, style)
+        :event => name_cell(app.listing.dump.events[entry.event].name, query, style)
         :value => ui.label("{entry.value}", style: style, align: :right)
       }
     },
@@ -73,11 +75,11 @@ pub fn entries(edit app: App) {
 }
 
 pub fn summary(edit app: App) {
-  count = app.events.value.size
-  if app.dump.events.is_empty() { return notice("The dump has no event types.") }
+  count = app.listing.events.value.size
+  if app.listing.dump.events.is_empty() { return notice("The dump has no event types.") }
   if count == 0 { return notice("No event type matches the filter.") }
 
-  query = fuzzy.query(app.filter)
+  query = fuzzy.query(app.listing.filter)
   ui.with_size((width, _) => {
     columns = columns_that_fit(app, width)
     headings = columns.map(column => ui.TableColumn {
@@ -92,7 +94,12 @@ pub fn summary(edit app: App) {
       count,
       app.selected_event,
       takes_focus: false,
-      (row, column) => summary_cell(app, app.events.value[row], columns[column], query),
+      (row, column) => summary_cell(
+        app.listing,
+        app.listing.events.value[row],
+        columns[column],
+        query,
+      ),
     )
     app.select_event(selected)
   })
@@ -100,7 +107,8 @@ pub fn summary(edit app: App) {
 
 // Gives up the columns that matter least, so that names and counts aren't cut short.
 fn columns_that_fit(app: App, width: Size) -> List<SummaryColumn> {
-  var columns = SummaryColumn.all.filter(column => column != :more_lost or app.is_replaying())
+  var columns =
+    SummaryColumn.all.filter(column => column != :more_lost or app.listing.is_replaying())
   for spare in [SummaryColumn.wraps, :severity] {
     // Each column is followed by a space or by the scrollbar.
     if columns.sum(column => width_of(app, column) + 1) > width {
@@ -116,15 +124,15 @@ fn width_of(app: App, column: SummaryColumn) -> Size {
     :event => app.widest_name
     :severity => 0
     :written | :lost => app.most_written.total().with_commas().size
-    :retained | :more_lost => app.dump.ring.entries.size.with_commas().size
+    :retained | :more_lost => app.listing.dump.ring.entries.size.with_commas().size
     :wraps => Int(app.most_written.wraps).with_commas().size
   }
 
   max(widest, column.title.size) + if column.align is :right { 1 } else { 0 }
 }
 
-fn summary_cell(app: App, event: Size, column: SummaryColumn, query: fuzzy.Query) {
-  (event_type, tally) = (app.dump.events[event], app.ring.tallies[event])
+fn summary_cell(listing: Listing, event: Size, column: SummaryColumn, query: fuzzy.Query) {
+  (event_type, tally) = (listing.dump.events[event], listing.ring.tallies[event])
   style = style_of(event_type.severity)
   match column {
     :event => name_cell(event_type.name, query, style)
@@ -133,14 +141,14 @@ fn summary_cell(app: App, event: Size, column: SummaryColumn, query: fuzzy.Query
     :retained => number_cell(tally.retained())
     :lost => number_cell(tally.lost)
     :wraps => number_cell(tally.written.wraps)
-    :more_lost => number_cell(tally.lost - app.dump.ring.tallies[event].lost)
+    :more_lost => number_cell(tally.lost - listing.dump.ring.tallies[event].lost)
   }
 }
 
 pub fn coverage(edit app: App) {
   severities = Severity.all.reversed()
   ui.with_size((width, _) => {
-    headings = coverage_headings(app, width)
+    headings = coverage_headings(app.listing, width)
     selected = ui.table_list(
       "coverage",
       headings,
@@ -148,7 +156,7 @@ pub fn coverage(edit app: App) {
       severities.size - 1 - Int(app.selected_severity),
       takes_focus: false,
       (row, column) => ui.label(
-        coverage_text(app, severities[row], CoverageColumn.all[column]),
+        coverage_text(app.listing, severities[row], CoverageColumn.all[column]),
         style: style_of(severities[row]),
         align: headings[column].align,
       ),
@@ -158,28 +166,28 @@ pub fn coverage(edit app: App) {
 }
 
 // Gives up the padding between columns, and then the end of a time, so that counts stay whole.
-fn coverage_headings(app: App, width: Size) -> List<ui.TableColumn> {
-  is_roomy = CoverageColumn.all.sum(column => coverage_width(app, column) + 3) <= width
+fn coverage_headings(listing: Listing, width: Size) -> List<ui.TableColumn> {
+  is_roomy = CoverageColumn.all.sum(column => coverage_width(listing, column) + 3) <= width
   CoverageColumn.all.map(column => ui.TableColumn {
     title: column.title,
     width: if is_roomy {
-      :fixed(coverage_width(app, column) + 2)
+      :fixed(coverage_width(listing, column) + 2)
     } else if column is :complete_from {
       :fill
     } else {
-      :fixed(coverage_width(app, column))
+      :fixed(coverage_width(listing, column))
     },
     align: column.align,
   })
 }
 
-fn coverage_width(app: App, column: CoverageColumn) -> Size {
-  widest = Severity.all.map(severity => coverage_text(app, severity, column).size).max() else 0
+fn coverage_width(listing: Listing, column: CoverageColumn) -> Size {
+  widest = Severity.all.map(severity => coverage_text(listing, severity, column).size).max() else 0
   max(widest, column.title.size)
 }
 
-fn coverage_text(app: App, severity: Severity, column: CoverageColumn) -> Text {
-  row = app.coverage[Int(severity)]
+fn coverage_text(listing: Listing, severity: Severity, column: CoverageColumn) -> Text {
+  row = listing.coverage[Int(severity)]
   match column {
     :severity => severity.name
     :written => "{row.written}".with_commas()
@@ -189,14 +197,14 @@ fn coverage_text(app: App, severity: Severity, column: CoverageColumn) -> Text {
       :start => "start"
       :unknown => "unknown"
       :never => "never"
-      :entry(at) => boot_and_time(app, app.ring.entries[at])
+      :entry(at) => boot_and_time(listing, listing.ring.entries[at])
     }
   }
 }
 
-fn boot_and_time(app: App, entry: Entry) -> Text {
+fn boot_and_time(listing: Listing, entry: Entry) -> Text {
   time = clock.format(entry.time)
-  if app.dump.value.has_several_boots() { "b{entry.boot} {time}" } else { time }
+  if listing.dump.value.has_several_boots() { "b{entry.boot} {time}" } else { time }
 }
 
 // Underlines the letters that the filter matched.

@@ -4,6 +4,7 @@ import extra/tui { Run, Style }
 import ./app { App, Page, Prompt }
 import ./entry { Severity }
 import ./line_input
+import ./listing { Listing }
 import ./tables
 
 // This runs again after every key, so change the state only inside a handler.
@@ -15,14 +16,14 @@ pub fn show(edit app: App) {
   })
 
   heading(app)
-  if app.gets_warning {
+  if app.listing.gets_warning {
     ui.text(
       "This device lost entries that it should have kept, so a replay isn't exact.",
       style: Style { color: :yellow },
     )
   }
 
-  if app.is_replaying() { replay_banner(app) }
+  if app.listing.is_replaying() { replay_banner(app.listing) }
   ui.separator()
   match app.page {
     :entries => tables.entries(edit app)
@@ -31,8 +32,8 @@ pub fn show(edit app: App) {
   }
 
   ui.separator()
-  if app.page is :entries and not app.rows.value.is_empty() { completeness_line(app) }
-  totals_line(app)
+  if app.page is :entries and not app.listing.rows.value.is_empty() { completeness_line(app) }
+  totals_line(app.listing)
   if ui.is_pressed(:tab) { app.turn_page() }
   if app.prompt is some(prompt) { prompt_line(edit app, prompt) } else { commands(edit app) }
 }
@@ -104,7 +105,7 @@ fn prompt_line(edit app: App, prompt: Prompt) {
 }
 
 fn placeholder(app: App, prompt: Prompt) -> Text {
-  has_boots = prompt is :time and app.dump.value.has_several_boots()
+  has_boots = prompt is :time and app.listing.dump.value.has_several_boots()
   "{prompt.placeholder}{if has_boots { ", or b2 1d 03:15 in boot 2" } else { "" }}"
 }
 
@@ -119,7 +120,7 @@ fn key_hints(hints: List<(Str, Text)>) {
 }
 
 fn heading(app: App) {
-  ring = app.ring.value
+  ring = app.listing.ring.value
   ui.row(gap: 2, () => {
     for page in Page.all {
       is_open = page == app.page
@@ -131,11 +132,11 @@ fn heading(app: App) {
   })
 }
 
-fn replay_banner(app: App) {
-  device = app.dump.ring
-  extra = app.more_lost().with_noun("more entry", "more entries")
+fn replay_banner(listing: Listing) {
+  device = listing.dump.ring
+  extra = listing.more_lost().with_noun("more entry", "more entries")
   ui.text(
-    "Replay: a ring of {app.ring.capacity.with_commas()} would have lost {extra} than the device's {device.capacity.with_commas()}.",
+    "Replay: a ring of {listing.ring.capacity.with_commas()} would have lost {extra} than the device's {device.capacity.with_commas()}.",
     style: Style { color: :cyan, bold: true },
   )
 }
@@ -148,10 +149,10 @@ fn completeness_line(app: App) {
   ui.text("May be missing here: {names}.", style: Style { color: :yellow })
 }
 
-fn totals_line(app: App) {
-  written = "{app.totals.written}".with_commas()
-  retained = "{app.totals.retained}".with_commas()
-  lost = "{app.totals.lost}".with_commas()
-  scope = if app.shows_all_events() { "All events" } else { "Matching \"{app.filter}\"" }
+fn totals_line(listing: Listing) {
+  written = "{listing.totals.written}".with_commas()
+  retained = "{listing.totals.retained}".with_commas()
+  lost = "{listing.totals.lost}".with_commas()
+  scope = if listing.shows_all_events() { "All events" } else { "Matching \"{listing.filter}\"" }
   ui.text("{scope}: {written} written = {retained} retained + {lost} lost")
 }

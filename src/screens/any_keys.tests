@@ -76,9 +76,9 @@ test "whatever is pressed, the rows and the totals agree" (
   for choice in choices.first_items(30) {
     session.send_keys(any_keys[choice % any_keys.size])
     _ = render(edit session, edit app)
-    expect app.selected < max(app.rows.value.size, 1)
-    expect app.totals.retained == app.rows.value.size
-    expect app.dump.value == dump
+    expect app.selected < max(app.listing.rows.value.size, 1)
+    expect app.listing.totals.retained == app.listing.rows.value.size
+    expect app.listing.dump.value == dump
   }
 }
 
