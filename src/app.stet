@@ -1,5 +1,5 @@
 // What the viewer is showing, and what the user can do to it. It knows nothing about the screen.
-part app_proof
+part app_prompts, app_proof
 
 import io
 import extra/tui
@@ -11,6 +11,7 @@ import ./drop_rule { is_lost, positions_kept }
 import ./dump { Dump }
 import ./entry { Boot, Entry, Severity, Time }
 import ./listing { Listing }
+import ./prompt { Prompt, Question, Refusal }
 import ./report
 import ./timeline { Step }
 
@@ -18,14 +19,6 @@ pub table Page | title: Str {
   entries      | "Entries"
   summary      | "Summary"
   coverage     | "Coverage"
-}
-
-// What the user can be asked to type.
-pub table Prompt | label: Str     | placeholder: Str {
-  filter         | "Filter:"      | "part of an event's name"
-  time           | "Go to:"       | "2d 03:15, or 03:15:20 on this day"
-  slots          | "Replay with:" | "a number of slots, or fault, warning, info or debug"
-  file_name      | "Save as:"     | "a file name, such as report.csv"
 }
 
 pub type App {
@@ -46,13 +39,7 @@ pub type App {
   pub readonly widest_name: Size,
   pub readonly most_written: Counter,
 
-  // The open prompt, what's been typed at it, and why that was refused.
   pub readonly prompt: Prompt? = none,
-  pub readonly typed: Text = "",
-  pub readonly complaint: Text = "",
-
-  // The prompt's field, with its cursor and what can be undone.
-  pub readonly editor: tui.Editor = tui.Editor.new([]),
 
   // What the last key saved, if anything.
   pub readonly confirmation: Text = "",
@@ -234,166 +221,4 @@ pub fn App.double_ring(edit self) {
 // Clears the filter, or if there's none, ends the replay.
 pub fn App.go_back(edit self) {
   if @listing.filter.is_empty() { @replay(@listing.dump.ring.capacity) } else { @set_filter("") }
-}
-
-pub fn App.open_prompt(edit self, prompt: Prompt) {
-  claim @keeps_rows_of(old self)
-
-  (@prompt, @complaint) = (prompt, "")
-  @typed = if prompt is :filter { @listing.filter } else { "" }
-  @editor = tui.Editor.with_text(@typed, [])
-}
-
-pub fn App.set_editor(edit self, take editor: tui.Editor) {
-  claim @listing.ring.value == old @listing.ring.value
-  claim if old @prompt == :file_name { @keeps_rows_of(old self) }
-
-  typed = editor.text()
-  @editor = editor
-  if typed != @typed { @set_typed(typed) }
-}
-
-// The filter follows each key, without waiting for Enter.
-fn App.set_typed(edit self, typed: Str) {
-  claim @keeps_choice_of(old self)
-  claim @listing.filter == if old @prompt == :filter { typed } else { old @listing.filter }
-  claim @listing.ring.value == old @listing.ring.value
-  claim if old @prompt == :file_name { @keeps_rows_of(old self) }
-
-  (@typed, @complaint) = (typed, "")
-  if @prompt == :filter { @set_filter(typed) }
-}
-
-// An answer that's refused stays at the prompt, to be corrected.
-pub fn App.accept_prompt(edit self) {
-  // An answer chooses an entry only if it's a time, or a filter whose entries the user can see.
-  claim @keeps_choice_of(old self)
-    or old @prompt == :time
-    or (old @prompt == :filter and old @page == :entries)
-
-  // Going to a time leaves the selected entry's boot only for one that the user names.
-  claim if old @prompt == :time {
-    @selected_boot() == (old self).selected_boot()
-      or @selected_boot() == clock.cut_boot(old @typed).0?.to_int()
-  }
-
-  // Saving changes no row, count or chosen entry, whether or not it succeeds.
-  claim if old @prompt == :file_name { @keeps_rows_of(old self) }
-
-  prompt = @prompt else return
-  match prompt {
-    // If the filter is cleared later, the user sees what happened around the entry that it found.
-    :filter => if @page is :entries { @select(@selected) }
-    :time => @go_to_typed_time()
-    :slots => @replay_typed_slots()
-    :file_name => @save_as_typed_name()
-  }
-
-  if @complaint.is_empty() { @prompt = none }
-}
-
-fn App.go_to_typed_time(edit self) {
-  (typed_boot, typed_time) = clock.cut_boot(@typed)
-  near = if typed_boot is none { @listing.rows.value.get(@selected)?.time else 0 } else { 0 }
-  time = clock.parse(typed_time, near) else {
-    @complaint = "Type a time such as 2d 03:15:20."
-    return
-  }
-
-  last_boot = @listing.dump.value.last_boot()
-  if typed_boot is none {
-    if @listing.rows.value.get(@selected)?.boot is some(boot) { @go_to(boot, time) }
-  } else if typed_boot?.to_int() is some(boot) and 1 <= boot <= last_boot {
-    @go_to(boot, time)
-  } else {
-    @complaint = "Type a boot from 1 to {last_boot}."
-  }
-}
-
-fn App.go_to(edit self, boot: Boot, time: Time) {
-  claim if @listing.rows.value.any(row => row.boot == boot) {
-    timeline.is_nearest(@listing.rows.value, @selected, boot, time)
-  } else {
-    @selected == old @selected and @hidden_choice == old @hidden_choice
-  }
-
-  if timeline.nearest(@listing.rows.value, boot, time) is some(row) {
-    @select(row)
-  } else {
-    @complaint = "Boot {boot} has no entries shown."
-  }
-}
-
-// A larger ring would have kept entries that the dump doesn't have, so it can't be replayed.
-fn App.replay_typed_slots(edit self) {
-  if Severity.from_name(@typed.trim()) is some(severity) {
-    @replay_slots_needed(severity)
-  } else if @typed.trim().replace(",", "").to_int() is some(slots)
-      and 1 <= slots <= @listing.dump.ring.capacity {
-    @replay(slots)
-  } else {
-    @complaint = "Type a number from 1 to {@listing.dump.ring.capacity.with_commas()}."
-  }
-}
-
-fn App.replay_slots_needed(edit self, severity: Severity) {
-  claim @keeps_choice_of(old self)
-  claim if old @listing.coverage[Int(severity)].slots_needed <= @listing.dump.ring.capacity {
-    @listing.ring.capacity == old @listing.coverage[Int(severity)].slots_needed
-  } else {
-    @keeps_rows_of(old self) and not @complaint.is_empty()
-  }
-
-  (needed, most) = (@listing.coverage[Int(severity)].slots_needed, @listing.dump.ring.capacity)
-  if needed <= most {
-    @replay(Size(needed))
-  } else {
-    @complaint =
-      "That needs {"{needed}".with_commas()} slots, and the device has {most.with_commas()}."
-  }
-}
-
-fn App.save_as_typed_name(edit self) {
-  claim @keeps_rows_of(old self)
-
-  // What's saved is the rows, and the prompt closes just if that succeeded.
-  claim before report.save(name, events, rows) {
-    name == old @typed.trim()
-      and events == old @listing.dump.events
-      and rows == old @listing.rows.value
-  }
-
-  claim @complaint.is_empty() == report.save returned _
-
-  name = @typed.trim()
-  if name.is_empty() or name.has('/') {
-    @complaint = "Type a file name with no folder."
-    return
-  }
-
-  report.save(name, @listing.dump.events, @listing.rows.value) catch e {
-    @complaint = match e {
-      io.Error(error) => "Can't save {name}: {error.reason}."
-      report.InTheWay(file) => "Can't save {name}: {file.reason}."
-    }
-
-    return
-  }
-
-  // The same name may have failed before, as when the disk was full.
-  @complaint = ""
-  @confirmation = "Saved {@listing.rows.value.size.with_noun("entry", "entries")} to {name}."
-}
-
-pub fn App.clear_confirmation(edit self) {
-  claim @keeps_rows_of(old self)
-
-  @confirmation = ""
-}
-
-pub fn App.cancel_prompt(edit self) {
-  claim if old @prompt == :file_name { @keeps_rows_of(old self) }
-
-  if @prompt == :filter { @set_filter("") }
-  @prompt = none
 }

@@ -90,7 +90,7 @@ fn App.act(edit self, action: Action) {
 
 fn App.enter_time(edit self, typed: Str) {
   @open_prompt(:time)
-  @set_typed(typed)
+  @set_editor(tui.Editor.with_text(typed, []))
   @accept_prompt()
 }
 

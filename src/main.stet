@@ -84,7 +84,7 @@ fn write_sample() -> u8 {
 fn main() -> u8 {
   // Loading a dump and saving the rows are all that the viewer does with files.
   claim never uses files except [load, report.save]
-  claim never uses report.save except [App.save_as_typed_name]
+  claim never uses report.save except [App.save_as]
 
   // What's loaded is the dump that the command line names.
   claim before load(path) {

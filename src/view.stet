@@ -1,10 +1,11 @@
 // What the screen shows, and what each key does.
 import extra/term_ui as ui
 import extra/tui { Run, Style }
-import ./app { App, Page, Prompt }
+import ./app { App, Page }
 import ./entry { Severity }
 import ./line_input
 import ./listing { Listing }
+import ./prompt { Prompt }
 import ./tables
 
 // This runs again after every key, so change the state only inside a handler.
@@ -84,29 +85,28 @@ fn time_commands(edit app: App) {
 }
 
 fn prompt_line(edit app: App, prompt: Prompt) {
+  wording = prompt.question.wording()
+  boots_hint = if app.listing.dump.value.has_several_boots() { wording.boots_hint } else { "" }
   ui.row(gap: 1, () => {
-    ui.label(prompt.label, style: Style { bold: true })
-    var editor = copy app.editor
-    is_entered = line_input.show(prompt.name, edit editor, placeholder(app, prompt))
+    ui.label(wording.label, style: Style { bold: true })
+    var editor = copy prompt.editor
+    is_entered =
+      line_input.show(prompt.question.name, edit editor, wording.placeholder + boots_hint)
     app.set_editor(editor)
     if is_entered { app.accept_prompt() }
   })
 
   if ui.is_pressed(:escape) { app.cancel_prompt() }
 
-  if app.complaint.is_empty() {
-    key_hints([("Enter", "accept"), ("Esc", if prompt is :filter { "clear" } else { "cancel" })])
-  } else if prompt is :file_name {
-    // This wraps, so that a long name doesn't push the reason off the screen.
-    ui.text(app.complaint, style: Style { color: :red })
-  } else {
-    ui.label(app.complaint, style: Style { color: :red })
-  }
-}
+  refusal =
+    app.prompt?.refusal else return key_hints([("Enter", "accept"), ("Esc", wording.escape_hint)])
 
-fn placeholder(app: App, prompt: Prompt) -> Text {
-  has_boots = prompt is :time and app.listing.dump.value.has_several_boots()
-  "{prompt.placeholder}{if has_boots { ", or b2 1d 03:15 in boot 2" } else { "" }}"
+  style = Style { color: :red }
+  if wording.wraps_refusal {
+    ui.text(refusal.message, style: style)
+  } else {
+    ui.label(refusal.message, style: style)
+  }
 }
 
 fn key_hints(hints: List<(Str, Text)>) {

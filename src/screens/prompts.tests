@@ -1,10 +1,11 @@
 // What all the prompts share: editing, refusals and the kinds of space.
 import io
 import system { FakeDisk }
-import ../fixtures { small_dump }
+import ../fixtures { dump_after, small_dump }
 import ../sample
 import ./session {
-  escape, frame_after, home, left, right, saved_rows, screen_after, selection_after,
+  entry_after, escape, frame_after, home, left, right, saved_rows, screen_after, selection_after,
+  up,
 }
 
 with Fs, Disk, FileInfo, FileControl = FakeDisk.new()
@@ -46,6 +47,14 @@ test "a refused number of slots can be corrected and accepted" {
   expect screen[1]
     == "Replay: a ring of 200 would have lost 824 more entries than the device's 1,024."
   expect screen.has("All events: 216,621 written = 200 retained + 216,421 lost")
+}
+
+test "a time that was refused is accepted, once a row of another day is selected" {
+  // The clock ends at 05:31 on this day.
+  dump = dump_after(4, [(1h, :tick), (6h, :tick), (7h, :tick), (24h * 3_257_812, :tick)])
+  expect screen_after(["t06:00\r"], dump).last() == "Type a time such as 2d 03:15:20."
+  expect screen_after(["t06:00\r", up, "\r"], dump) == screen_after([up, up], dump)
+  expect entry_after(["t06:00\r", up, "\r"], dump) == 2
 }
 
 test "a no-break space is a space in a filter, a number of slots and a time" {
