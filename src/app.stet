@@ -1,11 +1,10 @@
-// What the viewer is showing, and what the user can do to it. It knows nothing about the screen.
+// The viewer's state, and what the user can do to it. src/view.stet draws it and reads the keys.
 part app_prompts, app_proof
 
 import io
 import extra/tui
 import ./anchor { Anchor }
 import ./clock
-import ./counter { Counter }
 import ./coverage
 import ./drop_rule { is_lost, positions_kept }
 import ./dump { Dump }
@@ -13,6 +12,7 @@ import ./entry { Boot, Entry, Severity, Time }
 import ./listing { Listing }
 import ./prompt { Prompt, Question, Refusal }
 import ./report
+import ./summary { Widest }
 import ./timeline { Step }
 
 pub table Page | title: Str {
@@ -24,6 +24,7 @@ pub table Page | title: Str {
 pub type App {
   pub readonly file_name: Text,
   pub readonly listing: Listing,
+  pub readonly widest: Widest,
   pub readonly page: Page = :entries,
   pub readonly step: Step = :minute,
 
@@ -34,10 +35,6 @@ pub type App {
 
   // The entry that the user last chose, while a filter or a replay hides it.
   hidden_choice: Anchor? = none,
-
-  // What the summary's columns need room for.
-  pub readonly widest_name: Size,
-  pub readonly most_written: Counter,
 
   pub readonly prompt: Prompt? = none,
 
@@ -74,16 +71,9 @@ pub fn App.new(file_name: Str, take dump: Dump) -> App {
     and result.listing.filter == ""
   claim result.selected == max(result.listing.rows.value.size - 1, 0)
 
-  widest_name = dump.events.map(event => tui.display_width(event.name)).max() else 0
-  most_written = dump.ring.tallies.max_by(tally => tally.written.total())?.written else Counter {}
   listing = Listing.new(dump)
-  App {
-    file_name,
-    widest_name,
-    most_written,
-    selected: max(listing.rows.value.size - 1, 0),
-    listing,
-  }
+  newest = max(listing.rows.value.size - 1, 0)
+  App { file_name, widest: summary.widest(listing.dump.value), listing, selected: newest }
 }
 
 // Returns the entry that the user last chose. The selection stays on it or near it.

@@ -1,4 +1,7 @@
 // How many of each event type were written, retained and lost.
+import extra/tui
+import ./counter { Counter }
+import ./dump { Dump }
 import ./ring { Ring }
 
 // The counters of many event types can add up to more than an Int holds.
@@ -19,4 +22,15 @@ pub fn totals(ring: Ring, events: [Size]) -> Totals {
   }
 
   sums
+}
+
+// What the summary's columns need room for, whatever the filter or the replay. Finding it takes a
+// look at every event type, so it's done once and not for each frame.
+pub data Widest { name: Size, written: Counter }
+
+pub fn widest(dump: Dump) -> Widest {
+  Widest {
+    name: dump.events.map(event => tui.display_width(event.name)).max() else 0,
+    written: dump.ring.tallies.max_by(tally => tally.written.total())?.written else Counter {},
+  }
 }

@@ -121,11 +121,11 @@ fn columns_that_fit(app: App, width: Size) -> List<SummaryColumn> {
 
 fn width_of(app: App, column: SummaryColumn) -> Size {
   widest = match column {
-    :event => app.widest_name
+    :event => app.widest.name
     :severity => 0
-    :written | :lost => app.most_written.total().with_commas().size
+    :written | :lost => app.widest.written.total().with_commas().size
     :retained | :more_lost => app.listing.dump.ring.entries.size.with_commas().size
-    :wraps => Int(app.most_written.wraps).with_commas().size
+    :wraps => Int(app.widest.written.wraps).with_commas().size
   }
 
   max(widest, column.title.size) + if column.align is :right { 1 } else { 0 }
