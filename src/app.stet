@@ -5,6 +5,7 @@ import io
 import extra/tui
 import ./anchor { Anchor }
 import ./clock
+import ./counter { format_sum }
 import ./coverage
 import ./drop_rule { is_lost, positions_kept }
 import ./dump { Dump }

@@ -129,7 +129,7 @@ fn App.replay_slots_needed(edit self, severity: Severity) {
   (needed, most) = (@listing.coverage[Int(severity)].slots_needed, @listing.dump.ring.capacity)
   if needed > most {
     fail Refusal {
-      message: "That needs {"{needed}".with_commas()} slots, and the device has {most.with_commas()}.",
+      message: "That needs {format_sum(needed)} slots, and the device has {most.with_commas()}.",
     }
   }
 

@@ -8,6 +8,12 @@ pub const max_total = (1 << 48) - 1
 
 pub type Total = Int where 0 <= it <= max_total
 
+// The counters of many event types can add up to more than an Int holds.
+pub type Sum = i128
+
+// An i128 has no `with_commas` of its own, but its text does.
+pub fn format_sum(sum: Sum) -> Text { "{sum}".with_commas() }
+
 pub data Counter { low: u16 = 0, wraps: u32 = 0 }
 
 pub fn Counter.new(total: Total) -> Counter {
@@ -33,3 +39,4 @@ test "the 65,536th write wraps the counter and is still counted" {
 }
 
 expect Counter.new(max_total) == Counter { low: 65_535, wraps: 4_294_967_295 }
+expect format_sum(i128(max_total) * 65_535) == "18,446,462,598,732,775,425"

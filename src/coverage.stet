@@ -1,6 +1,7 @@
 // Where each severity's record is complete, and what size of ring would have kept all of it.
 part coverage_proof
 
+import ./counter { Sum }
 import ./drop_rule { after_writes }
 import ./dump { EventType }
 import ./entry { Entry, Severity, highest_rank, rank_count }
@@ -10,13 +11,12 @@ import ./search
 // `entry` has a position among the ring's entries, since times can tie or go back.
 pub type CompleteFrom = start | unknown | never | entry(Size)
 
-// The counters of many event types can add up to more than an Int holds.
 pub data Coverage {
-  written: i128,
-  lost: i128,
+  written: Sum,
+  lost: Sum,
   first_retained: Size?,
   complete_from: CompleteFrom,
-  slots_needed: i128,
+  slots_needed: Sum,
 }
 
 // Returns a row for each severity, in order of rank. `gets_warning` is about the dump, even if
@@ -50,7 +50,7 @@ fn of_rank(
   proved require is_first_of_rank(ring.entries, first_retained, rank)
   claim result.is_of(types, ring, gets_warning, rank)
 
-  var written: i128 = 0, lost: i128 = 0, written_above: i128 = 0
+  var written: Sum = 0, lost: Sum = 0, written_above: Sum = 0
   for event, tally in ring.tallies {
     invariant written == written_among(types, ring, event, rank, rank)
     invariant written + written_above == written_among(types, ring, event, rank, highest_rank)

@@ -222,7 +222,10 @@ fn read_entry(bytes: [u8], slot: Size, events: [EventType]) -> Entry {
   Entry { time, event, severity: event_type.severity, value: fields.le32() }
 }
 
-// Lays a dump out as the device would, with its oldest entry in the given slot.
+// Lays a dump out as the device would, with its oldest entry in the given slot. It's for the
+// sample and the tests, since the viewer never writes a dump that it has read. Not all of those
+// would fit: a name reads longer than its field if U+FFFD took the place of some of its bytes, and
+// what those were isn't kept. A zero byte would end a name early.
 pub fn Dump.encode(self, oldest_slot: Size = 0) -> List<u8> {
   require oldest_slot < @ring.capacity
   require @events.all(event => event.name.size <= name_size and not event.name.has(0))

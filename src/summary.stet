@@ -1,11 +1,10 @@
 // How many of each event type were written, retained and lost.
 import extra/tui
-import ./counter { Counter }
+import ./counter { Counter, Sum }
 import ./dump { Dump }
 import ./ring { Ring }
 
-// The counters of many event types can add up to more than an Int holds.
-pub data Totals { written: i128 = 0, retained: i128 = 0, lost: i128 = 0 }
+pub data Totals { written: Sum = 0, retained: Sum = 0, lost: Sum = 0 }
 
 pub fn totals(ring: Ring, events: [Size]) -> Totals {
   require every event in events { event < ring.tallies.size }

@@ -5,6 +5,7 @@ import extra/term_ui as ui
 import extra/tui { Style, StyledRange }
 import ./app { App }
 import ./clock
+import ./counter { format_sum }
 import ./entry { Entry, Severity }
 import ./listing { Listing }
 
@@ -190,9 +191,9 @@ fn coverage_text(listing: Listing, severity: Severity, column: CoverageColumn) -
   row = listing.coverage[Int(severity)]
   match column {
     :severity => severity.name
-    :written => "{row.written}".with_commas()
-    :lost => "{row.lost}".with_commas()
-    :slots_needed => "{row.slots_needed}".with_commas()
+    :written => format_sum(row.written)
+    :lost => format_sum(row.lost)
+    :slots_needed => format_sum(row.slots_needed)
     :complete_from => match row.complete_from {
       :start => "start"
       :unknown => "unknown"

@@ -2,6 +2,7 @@
 import extra/term_ui as ui
 import extra/tui { Run, Style }
 import ./app { App, Page }
+import ./counter { format_sum }
 import ./entry { Severity }
 import ./line_input
 import ./listing { Listing }
@@ -150,9 +151,9 @@ fn completeness_line(app: App) {
 }
 
 fn totals_line(listing: Listing) {
-  written = "{listing.totals.written}".with_commas()
-  retained = "{listing.totals.retained}".with_commas()
-  lost = "{listing.totals.lost}".with_commas()
+  written = format_sum(listing.totals.written)
+  retained = format_sum(listing.totals.retained)
+  lost = format_sum(listing.totals.lost)
   scope = if listing.shows_all_events() { "All events" } else { "Matching \"{listing.filter}\"" }
   ui.text("{scope}: {written} written = {retained} retained + {lost} lost")
 }
