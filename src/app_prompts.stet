@@ -154,7 +154,7 @@ fn App.save_as(edit self, typed: Str) {
   report.save(name, @listing.dump.events, @listing.rows.value) catch e {
     reason = match e {
       io.Error(error) => "{error.reason}"
-      report.InTheWay(file) => "{file.reason}"
+      report.Refused(refused) => refused.reason
     }
 
     fail Refusal { message: "Can't save {name}: {reason}." }

@@ -8,11 +8,15 @@ import ./entry { Entry }
 const heading = "boot,time,severity,event,value\n"
 const working_folder: Path = "."
 
-// What has the name that a save was refused for.
-pub table InTheWay | reason: Str {
-  dump             | "it's a dump, which the viewer never changes"
-  other_file       | "it's already there, and isn't a saved report"
+// What has the name that's being saved to, and why a save can't take its place.
+table Occupant | refusal: Str? {
+  nothing      | none
+  report       | none
+  dump         | "it's a dump, which the viewer never changes"
+  other_file   | "it's already there, and isn't a saved report"
 }
+
+pub data Refused { reason: Text }
 
 // Writes the rows to the file of this name in the working folder, in place of an earlier report.
 pub fn save(name: Str, events: [EventType], rows: [Entry]) {
@@ -53,7 +57,7 @@ fn try_save(folder: io.Folder, name: Str, events: [EventType], rows: [Entry]) {
   claim before file_changes.with_uncommitted_file_in(within, to, options, _) {
     within == folder
       and to == name
-      and ((options.overwrite is :nothing and check_name(folder, name) returned :free)
+      and ((options.overwrite is :nothing and check_name(folder, name) returned :nothing)
         or check_name(folder, name) returned :report)
   }
 
@@ -63,7 +67,7 @@ fn try_save(folder: io.Folder, name: Str, events: [EventType], rows: [Entry]) {
   // The rename itself refuses a name that was free and is now taken, so that has no last instant.
   options = file_changes.SaveOptions {
     mode: 0o666,
-    overwrite: if check_name(folder, name) is :free { :nothing } else { :writable },
+    overwrite: if check_name(folder, name) is :nothing { :nothing } else { :writable },
   }
 
   // A durable commit can fail after it has replaced the earlier file, as it syncs the folder. With
@@ -92,40 +96,50 @@ fn write_rows(pending: PendingFile, name: Str, events: [EventType], rows: [Entry
     Writer.add.calls.size == 1 + rows.size and Writer.add never failed and Writer.sync returned _
   }
 
-  // A Writer needs a File, which would close when it's dropped. This one is only lent, so it's
-  // handed back however the writing ends.
-  file = io.File.of(pending.file.into_owner(), name)
-  file_changes.write_from(file, 0, (edit out) => {
+  with_writer(pending, name, (edit out) => {
     out.add(heading)
     for row in rows { out.add(line(row, events[row.event].name)) }
     out.sync()
-  }) catch e {
-    _ = file.into_handle().into_id()
-    fail e
-  }
-
-  _ = file.into_handle().into_id()
+  })
 }
 
-type Place = free | report
+// A Writer needs a File, which closes its handle when it's dropped. The pending file has to stay
+// open until it's committed, so its handle is taken out again however the writing ends.
+fn with_writer(pending: PendingFile, name: Str, write: fn(edit Writer) fails io.Error) {
+  var failure: io.Error? = none
+  file = io.File.of(pending.file.into_owner(), name)
+  file_changes.write_from(file, 0, write) catch e { failure = e }
+  _ = file.into_handle().into_id()
+  if failure is some(e) { fail e }
+}
 
 // Fails unless the name is free or is an earlier report's. That includes a link, and anything else
 // that isn't a file that can be read.
-fn check_name(folder: io.Folder, name: Str) -> Place {
+fn check_name(folder: io.Folder, name: Str) -> Occupant {
   // It reads no file but the one of this name.
   claim never uses files except [io.Folder.open, io.File.read_exact]
   claim before io.Folder.open(within, opened) { within == folder and opened == name }
 
-  claim if succeeds and result is :free { io.Folder.open failed io.Error { reason: :missing, .. } }
+  claim if succeeds { result is :nothing | :report }
+  claim if succeeds and result is :nothing {
+    io.Folder.open failed io.Error { reason: :missing, .. }
+  }
+
   claim every contents: List<u8> {
     if succeeds and result is :report and io.holds(folder.name_of(name), contents) {
       contents.starts_with(heading)
     }
   }
 
-  file = folder.open(name) catch io.Error { reason: :missing, .. } { return :free }
+  occupant = occupant_of(folder, name)
+  if occupant.refusal is some(reason) { fail Refused { reason } }
+  occupant
+}
+
+fn occupant_of(folder: io.Folder, name: Str) -> Occupant {
+  file = folder.open(name) catch io.Error { reason: :missing, .. } { return :nothing }
   if begins_with(file, heading) { return :report }
-  fail if begins_with(file, dump.magic) { InTheWay.dump } else { InTheWay.other_file }
+  if begins_with(file, dump.magic) { :dump } else { :other_file }
 }
 
 fn begins_with(file: io.File, text: Str) -> Bool {

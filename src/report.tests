@@ -83,14 +83,20 @@ test "no other file is replaced, however near it comes to a report" {
     "\u{feff}{earlier_report}",
   )
   io.save("a.csv", contents)
-  expect save_ten_writes("a.csv") fails InTheWay.other_file
+  expect save_ten_writes("a.csv") fails Refused {
+    reason: "it's already there, and isn't a saved report",
+  }
+
   expect io.list_names(".") == ["a.csv"] and io.read_text("a.csv") == contents
 }
 
 test "a dump isn't replaced, even if it's damaged" {
   bytes = small_dump().encode().first_items(each(4, 30, 1000)).map(byte => byte)
   io.save("a.csv", bytes)
-  expect save_ten_writes("a.csv") fails InTheWay.dump
+  expect save_ten_writes("a.csv") fails Refused {
+    reason: "it's a dump, which the viewer never changes",
+  }
+
   expect io.read("a.csv") == bytes
 }
 
