@@ -38,7 +38,7 @@ These are the ones that neither SPEC.md nor README.md gives.
   for a wrong command line. `--sample` refuses to write to a terminal.
 
 ### The pages
-- The viewer opens at the newest entry. With no rows, there's no line about what may be missing.
+- With no rows, there's no line about what may be missing.
 - If the clock went back, a step in time counts the jump as distance.
 - The summary lists the most severe events first, or under a filter, the best matches. If it's short
   of room, it leaves out the column of wraps and then that of severities, and then it cuts names
@@ -60,9 +60,8 @@ These are the ones that neither SPEC.md nor README.md gives.
 - A boot that the dump doesn't have is refused with "Type a boot from 1 to 3.", giving the last
   boot's number, and one that has no rows with "Boot 3 has no entries shown." An empty dump counts
   as one boot that has no rows.
-- A replay has from one slot up to the device's own number. A severity's name is typed in lower
-  case, and if it needs more, it's refused with "That needs 216,621 slots, and the device has
-  1,024."
+- A replay has at least one slot. A severity's name is typed in lower case, and one that needs too
+  many is refused with "That needs 216,621 slots, and the device has 1,024."
 
 ### Saving
 - The prompt "Save as:" opens empty each time. If Tab turns the page while it's open, Enter still

@@ -1,22 +1,80 @@
 # ringview
 
-A full-screen viewer for a dump of a field device's event ring. A full ring drops the oldest entry
-of the lowest severity. The viewer shows what's left, exactly how many of each event were written
-and lost, where the record is complete, and what a smaller ring would have kept.
+ringview is a terminal program for engineers who are debugging a field device. The device records
+its events in a ring, which is a buffer with a fixed number of slots, and a dump is a copy of that
+ring in a file. The viewer shows the entries that a dump holds, exactly how many of each event were
+written and lost, where the record is complete, and what a smaller ring would have kept.
+
+Each event type has a severity, which is debug, info, warning or fault. A full ring follows the
+*drop rule*: it drops the oldest entry of the lowest severity present, counting the one that's being
+written. So a debug entry that meets a ring full of faults is itself lost.
+
+## A first look
+Build the viewer and open its sample, which is a made-up pump after three days. To open a dump of
+your own, give its path in the same way.
 
     stet build -o tmp/ringview
-    tmp/ringview --sample > tmp/sample.ring    # a made-up device, after three days
+    tmp/ringview --sample > tmp/sample.ring
     tmp/ringview tmp/sample.ring
 
+**Find the brownouts.** The viewer opens on the Entries page, at the newest entry. Press `/`, type
+`brwn` and press Enter.
+
+    Entries  Summary  Coverage            tmp/sample.ring  1,024 of 1,024 slots used
+    ────────────────────────────────────────────────────────────────────────────────
+               Time Severity Event                                            Value
+    0d 04:24:17.727 fault    brownout                                          2924
+    0d 05:07:03.780 fault    brownout                                          2743
+    …
+    2d 05:17:10.773 fault    brownout                                          2657
+    ────────────────────────────────────────────────────────────────────────────────
+    Complete from here on.
+    Matching "brwn": 11 written = 11 retained + 0 lost
+    Tab page  / filter  r replay  - halve ring  + double  Esc back  q quit
+    ↑↓ row  ←→ by 1m  s change step  t go to time  w save
+
+The device wrote 11 brownouts, and all of them are here. Press Esc to clear the filter. The last
+brownout stays selected, so you can see what happened around it. The line above the totals now reads
+"May be missing here: debug."
+
+**See what was lost.** Press Tab for the Summary page, which has a row for each event type.
+
+    Event                               Severity  Written  Retained     Lost  Wraps
+    brownout                            fault          11        11        0      0
+    …
+    adc_sample                          debug     129,761       229  129,532      1
+    radio_poll                          debug      86,207       142   86,065      1
+
+Written comes from the device's counter, Retained counts the entries in the ring, and Lost is the
+difference. Wraps is how often the 16-bit counter went back to zero, and Written allows for that.
+This device lost only debug entries.
+
+**Try a smaller ring.** Press `r`, type `128` and press Enter. That starts a *replay*, in which
+every page shows what a ring of 128 slots would have kept of the same writes.
+
+    Replay: a ring of 128 would have lost 896 more entries than the device's 1,024.
+    ────────────────────────────────────────────────────────────────────────────────
+    Event                    Severity  Written  Retained     Lost  Wraps  More lost
+    brownout                 fault          11        11        0      0          0
+    …
+    battery_low              warning        39        24       15      0         15
+    …
+
+More lost is what the smaller ring would have lost beyond the device's own. It keeps every fault,
+but not every warning. Press `r`, type `warning` and press Enter to see that 163 slots would keep
+those too. A replay can't be larger than the device's ring, since it would need the lost entries.
+Press Esc to end the replay, and `q` to quit.
+
+## The keys
 | Key | What it does |
 |-|-|
 | Tab | Goes from Entries to Summary to Coverage, and back to Entries |
 | Up, Down, Page Up, Page Down, Home, End | Move by rows |
 | Left, Right | Move by a step of time. `s` changes the step, from a second to a day |
-| `t` | Goes to a time, such as `1d 02:30`, in the selected entry's boot. `b2 1d 02:30` goes to boot 2 |
+| `t` | Goes to the row that's nearest to a time, such as `1d 02:30`, in the selected entry's boot. `b2 1d 02:30` goes to boot 2 |
 | `/` | Filters by part of an event's name, such as `brwn` for brownout |
 | `r` | Replays the writes into a ring with fewer slots, such as `128`, or the slots that a severity needs, such as `warning` |
-| `-`, `+` | Halve or double the replayed ring |
+| `-`, `+` | Halve the ring, rounding up, or double it as far as the device's own |
 | `w` | On Entries, saves the rows to a CSV file |
 | Enter | On Coverage, goes to that severity's first retained entry |
 | Esc | Clears the filter, or else ends the replay |
@@ -24,8 +82,60 @@ and lost, where the record is complete, and what a smaller ring would have kept.
 
 At a prompt, any of Unicode's white space, U+200B or U+FEFF goes in as a plain space.
 
+The *chosen entry* is the one that you last moved or went to, or that was selected when you accepted
+a filter on the Entries page. It stays selected through filters and replays, even among identical
+entries. While one of those hides it, the nearest in time of its boot's rows is selected, or the
+first of several. If its boot has no rows, it's the last row before it, or else the first one after.
+
+## Coverage
+A stretch whose entries were lost looks just like a quiet one. The Coverage page tells them apart.
+This is the sample's:
+
+    Severity     Written      Lost     Complete from   Slots needed
+    fault             20         0             start             20
+    warning          143         0             start            163
+    info             490         0             start            653
+    debug        215,968   215,597   2d 23:52:19.164        216,621
+
+Written and Lost add up the severity's event types. The table follows a replay, and a filter changes
+nothing in it, since hidden events take slots too. Complete from is the first of these that applies:
+- `start`, if the severity lost nothing.
+- `unknown`, if the dump gets the warning, which is described below.
+- `never`, if none of the severity's entries is retained.
+- The time of its first retained entry, after its boot if there's more than one, as in
+  `b2 0d 00:20:00.000`. Nothing of that severity that was written after this entry was lost.
+
+A time there relies on the device having dropped its oldest entries first. A device that dropped
+another entry of the same severity leaves no sign of it in a dump.
+
+Slots needed is the size of the smallest ring that would have lost nothing of that severity or
+above. Type `fault`, `warning`, `info` or `debug` at `r`'s prompt to replay with that many, if the
+device has them. Under the warning, that replay can still show losses, since it can't bring back
+what the device lost.
+
+On the Entries page, the line above the totals reads "Complete from here on.", or names what may
+have been lost after the selected entry, as in "May be missing here: info, debug." It names a
+severity if an event type of it matches the filter and has lost entries, and the severity is
+complete from `unknown`, `never` or an entry that was written after the selected one. That goes by
+write order and not by time, even if the filter hides that entry.
+
+## The warning
+A dump *gets the warning* if its device lost an entry that it had room for, or one more severe than
+an entry that it kept. It still opens, and every page says "This device lost entries that it should
+have kept, so a replay isn't exact." A device can break the drop rule in other ways without getting
+the warning.
+
+## Boots
+The device's clock restarts when it boots, so the viewer begins a new boot at each entry whose time
+is earlier than that of the entry before it in the dump. If there's more than one, a Boot column
+before Time numbers them from 1. This can't see every restart:
+- A clock that was set back looks like a boot, even if it's by one millisecond.
+- A restart is missed if the kept entries' times still go forward across it. A saved file then gives
+  both sides the same boot.
+- Boot 1 is only the oldest that the dump shows.
+
 ## Saving the rows
-On the entries' page, `w` asks for a name, and Enter saves to the file of that name in the folder
+On the Entries page, `w` asks for a name, and Enter saves to the file of that name in the folder
 where the viewer was started. Spaces around the name are ignored, and it can't have a `/`. An
 earlier report is replaced without asking. That's a file that begins with the heading below and a
 line feed. Anything else that has the name is refused, even an empty file or a symbolic link. A save
@@ -49,51 +159,6 @@ comma, a double quote, a line feed or a carriage return, it's put in double quot
 doubled. Nothing else is done to it, so a spreadsheet may take a name that begins with `=`, `+`, `-`
 or `@` for a formula.
 
-## Coverage
-A stretch whose entries were lost looks just like a quiet one. The Coverage page tells them apart.
-This is the sample's:
-
-| Severity | Written | Lost | Complete from | Slots needed |
-|-|-:|-:|-:|-:|
-| fault | 20 | 0 | start | 20 |
-| warning | 143 | 0 | start | 163 |
-| info | 490 | 0 | start | 653 |
-| debug | 215,968 | 215,597 | 2d 23:52:19.164 | 216,621 |
-
-Written and Lost add up the severity's event types. The table follows a replay, and a filter changes
-nothing in it, since hidden events take slots too. Complete from is the first of these that applies:
-- `start`, if the severity lost nothing.
-- `unknown`, if the dump has the warning about entries that the device should have kept.
-- `never`, if none of the severity's entries is retained.
-- The time of its first retained entry, after its boot if there's more than one, as in
-  `b2 0d 00:20:00.000`. Nothing of that severity that was written after this entry was lost.
-
-A time there relies on the device having dropped its oldest entries first. A device that dropped
-another entry of the same severity leaves no sign of it in a dump.
-
-Slots needed is the size of the smallest ring that would have lost nothing of that severity or
-above. Type `fault`, `warning`, `info` or `debug` at `r`'s prompt to replay with that many, if the
-device has them. Under the warning, that replay can still show losses, since it can't bring back
-what the device lost.
-
-On the entries' page, the line above the totals reads "Complete from here on.", or names what may
-have been lost after the selected entry, as in "May be missing here: info, debug." It names a
-severity if an event type of it matches the filter and has lost entries, and the severity is
-complete from `unknown`, `never` or an entry that was written after the selected one. That goes by
-write order and not by time, even if the filter hides that entry.
-
-## Boots
-The device's clock restarts when it boots, so the viewer begins a new boot at each entry whose time
-is earlier than that of the entry before it in the dump. If there's more than one, a Boot column
-numbers them from 1. When a filter or a replay hides the entry that you chose, the selection stays
-in that entry's boot if it can. Otherwise it goes to the last row before it, or else the first one
-after it.
-
-This can't see every restart:
-- A clock that was set back looks like a boot.
-- A restart is missed if the kept entries' times still go forward across it.
-- Boot 1 is only the oldest that the dump shows.
-
 ## The dump's format
 Numbers are unsigned and little-endian, and sizes are in bytes.
 
@@ -115,97 +180,58 @@ separate.
 Each 16-bit write counter carries into its 32-bit count of wraps, and exact counts rely on this. The
 counter alone can't tell 5 writes from 65,541.
 
+A dump is refused, with a reason, if it breaks this format, has the wrong checksum, or holds more of
+an event than its counter says were written.
+
 ## What's proved
-The proofs take a dump's counters as true. Lost is the number written less the number retained, so
-if a device undercounts, the viewer shows too few losses and may call the record complete.
+`stet prove` proves these for every input. The proofs take a dump's counters as true, so if a device
+undercounts, the viewer shows too few losses and may call the record complete.
 
-The ring:
-- A write drops nothing while there's room. Otherwise it drops just the oldest entry of the lowest
-  severity, counting the new one, and the rest stay in write order.
-- Each write is counted once, even as its counter wraps. For every event type, in a ring that's
-  loaded, written or replayed, lost plus retained equals written.
-- A batch of writes leaves the same ring as writing them one at a time.
-- If the device followed the drop rule, a replay keeps just the entries that a smaller ring would
-  have kept of all its writes, whatever the lost ones were.
-
-Reading a dump:
-- A dump is accepted just when it follows the format above, has the right checksum, and holds no
-  more of an event than its counter says were written, whatever its names hold. No bytes make the
-  decoder panic.
-- The entries come out in write order, each with its event type's severity, the counts are the dump's
-  own, and the names read as above.
-- A dump gets the warning just when it lost an entry that it had room for, or one more
-  severe than an entry that it kept. A device that follows the drop rule never gets it, but one
-  that breaks it may not get it either.
-- Boots are numbered as above, so a clock that never goes back has just one. No filter or replay
-  changes an entry's boot.
-
-Browsing:
-- Nothing that the user does changes the dump in memory. The ring that's shown is always what its
-  number of slots keeps of that dump.
-- The rows are all of that ring's entries of the matching event types and no others, in order, and
-  the totals add up those types' counts. Which types match a filter is only tested.
-- With no filter, or one that's only spaces, the totals count every event. Drawing "All events" just
-  then is only tested.
-- A filter changes no event's counts. A replay's count of further lost entries is the sum of each
-  event type's.
-- After a filter or a replay, the chosen entry stays selected if it's among the rows. If it's
-  hidden, the nearest in time of its boot's rows is selected, or the first of several. If its boot
-  has no rows, it's the last row before it, or else the first row after it. Telling identical
-  entries apart is only tested.
-- The chosen entry changes only with a move, going to a time or to a severity's first retained
-  entry, or accepting a filter on the entries' page.
-- Going to a time stays in the selected entry's boot, unless another was typed. It selects the
-  boot's nearest row, or the first of several, and stays put if the boot has no rows. Reading what
-  was typed is only tested.
-- A step in time stops at the first row that's far enough, or at the end.
-
-Coverage:
-- The sums and each Complete from are as above for the ring that's shown, whatever the filter. So
-  are the severities that the line under the entries names, given the matching event types.
-- If the device followed the drop rule, no write of a severity was lost from its Complete from on,
-  and the line names the severity of every matching write that was lost after the selected entry.
-  That holds in a replay too.
-- A ring of Slots needed that follows the drop rule loses none of the device's writes of that
-  severity or above, and any smaller ring loses one.
-- A replay by severity has just that many slots. If the device has fewer, it's refused, and no row,
-  count or chosen entry changes.
-- Turning the page or moving among Coverage's rows changes no row, count or chosen entry. Going to a
-  severity's first retained entry chooses that entry, and changes nothing if there's none.
-
-Saving:
-- A save that succeeds has written the heading and then one line for each row and no other, in
-  order. The text of the heading and of each line, including its quotes, is only tested.
-- A save is reported as failed just when it was refused or writing the file failed. That the earlier
-  file is then left as it was is only tested.
-- A save first checks that the name is free, or that its file begins with the heading, and writes
-  nothing otherwise. It checks again once the rows are on the disk, before it puts them in place. If
-  the name was free at first, it asks the system to replace nothing.
-- No step of a save changes a row, count or chosen entry, whether it succeeds, fails or is canceled.
-
-Files:
-- The viewer reads only the dump that the command line names, and the file that a save would
-  replace, which has the typed name and is in the working folder. Only saving changes any file.
+- **The ring.** A write follows the drop rule, keeps the entries in write order, and is counted once
+  even as its counter wraps. Lost plus retained equals written for every event type. A batch of
+  writes leaves the same ring as writing them one at a time.
+- **Reading.** A dump is refused just in the cases above, whatever its names hold. Its entries,
+  counts, names and boots read as described, and it gets the warning just as described. No bytes
+  make the decoder panic.
+- **Browsing.** Nothing that you do changes the dump or an entry's boot. The ring that's shown is
+  what its slots keep of the dump. The rows and the totals are just those of the matching event
+  types, and with no filter the totals count every event. A replay's further losses add up.
+- **The selection.** The chosen entry changes only as described. It's selected while it's shown, and
+  otherwise the described row is. Going to a time selects the nearest row, or the first of several,
+  in the selected entry's boot or the one that you typed, and stays put if that has no rows. Enter
+  on Coverage chooses the first retained entry, if there is one. A step in time stops at the first
+  row that's far enough, or at the end. Telling identical entries apart is only tested.
+- **Coverage.** The table's values and the severities that the line names are as described. Slots
+  needed is the smallest ring that would do, and a replay by severity has just that many slots or is
+  refused. Looking at Coverage changes no row, count or chosen entry.
+- **If the device followed the drop rule,** its dump never gets the warning, and a replay keeps just
+  what a smaller ring would have kept of all its writes. No write of a severity was lost from its
+  Complete from on, and the line names the severity of every matching write that was lost after the
+  selected entry, in a replay too.
+- **Saving.** A save succeeds just when it isn't refused and writing doesn't fail. It has then
+  written the heading and a line for each row, in order. It checks that the name is free or a
+  report's before it writes, and again before it puts the file in place. If the name was free, it
+  asks the system to replace nothing. Saving changes no row, count or chosen entry.
+- **Files.** The viewer reads only the dump that you name and the file that a save would replace.
+  Only saving changes a file.
 
 Only the decoder is proved not to panic, and that leaves out running out of memory. The other proofs
 say nothing about a call that panics.
 
 ## What's only tested or checked
-The proofs start at the bytes that are given to the decoder, and stop at the viewer's state. So
-these are only tested:
-- Reading the file, the reason that's given for a refusal, the exit codes, and writing a dump.
-- Which event types match a filter, and that each of those is listed once. The rows and the totals
-  rely on these, which are compared with a plain matcher. The summary's order is tested by examples.
-- That each kind of space is a plain one at a prompt, and the keys that edit there.
-- Reading and showing times and boots, reading a severity's name, the refusals at a prompt, the
-  length of each step, and which number of slots a key asks for.
-- A save's messages, and what it leaves on the disk. Saves are tried with each call to the disk
-  failing in turn, a full disk, power cuts, and another file arriving before each call. The file is
-  compared with a plain device's rows, and read back by two CSV readers.
-- What each key does and all that's drawn, including the warning, the replay's banner, the Boot
-  column and the words on Coverage and in the line. The pages and the line are compared with a plain
-  device after generated filters or replays, and the selection with a plain viewer's on generated
-  clocks.
+The proofs start at the bytes that are given to the decoder, and stop at the viewer's state. These
+are only tested, by `stet test --scripts`:
+- What each key does and all that's drawn are tested, including when the totals say "All events".
+  The pages, the line and saved files are compared with a plain device's, on generated writes.
+- Which event types match a filter, and that each is listed once, are compared with a plain matcher.
+  The rows and the totals rely on both. The summary's order is tested by examples.
+- The selection is compared with a plain viewer's, on generated clocks.
+- Editing at a prompt, its kinds of space, reading what was typed and the refusals are tested, and
+  so are the length of each step and the number of slots that a key asks for.
+- A save's text, with its quotes, is read back by two CSV readers. Its messages, and what it leaves
+  on the disk when it fails, are tested with each call to the disk failing in turn, a full disk,
+  power cuts, and another file arriving before each call.
+- Reading the dump's file, the reason for refusing it, the exit codes and writing a dump are tested.
 
 The tests include a dump of a million entries and 65,535 event types, and one of a million boots,
 which is also saved. At run time, a row that the screen selects is checked to exist, and the runtime

@@ -20,8 +20,8 @@ pub fn render(edit session: ui.Session, edit app: App) -> tui.Frame {
 }
 
 // Draws a frame after each group of keys, and returns the last.
-pub fn frame_after(groups: [Str], dump: Dump) -> tui.Frame {
-  var app = App.new("pump.ring", dump), session = ui.Session.new((80, 17))
+pub fn frame_after(groups: [Str], dump: Dump, height: Size = 17) -> tui.Frame {
+  var app = App.new("pump.ring", dump), session = ui.Session.new((80, height))
   var frame = render(edit session, edit app)
   for keys in groups {
     session.send_keys(keys)
