@@ -52,6 +52,8 @@ proof fn one_more_drop(entries: [Entry], drops: [Size], more: [Size], lowest: In
   earlier = entries[..entries.size - 1]
   newest = entries[entries.size - 1]
   left = survivors(earlier, drops)
+
+  // The newest entry adds one to its own rank, and nothing to the others.
   prove every rank in 0..4 {
     count_rank(entries, rank) == count_rank(earlier, rank) + Int(newest.rank() == rank)
   }

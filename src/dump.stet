@@ -124,6 +124,8 @@ fn read_body(bytes: [u8], header: Header) -> Dump {
   var events = List<EventType>(), counters = List<Counter>()
   for event in 0..header.event_count {
     invariant events.size == event and counters.size == event
+
+    // The event types and counters so far are the bytes' own.
     invariant every earlier in 0..event {
       events[earlier].is_from(bytes, earlier)
         and counters[earlier].total() == layout.written(bytes, earlier)
